@@ -1,0 +1,1 @@
+// A titration that a blind student can perform by ear.
