@@ -15,6 +15,12 @@ pub data Solute { substance: Substance, molarity: F64 }
 
 pub type BadSolution = bad_molarity | bad_pkas | off_the_ph_scale
 
+pub table BadSolution.complaint(self) -> Str {
+  :bad_molarity     => "has an impossible molarity"
+  :bad_pkas         => "has pKas that are missing, impossible or not in rising order"
+  :off_the_ph_scale => "is too strong to have a pH"
+}
+
 // These are beyond any real substance, and keep every sum finite. Pure water is 55 mol/L.
 const max_molarity = 100.0
 const max_pka = 100.0

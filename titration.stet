@@ -1,1 +1,115 @@
-// A titration that a blind student can perform by ear.
+// A titration that a blind student can perform by ear. The caller keeps the keyboard, the clock,
+// the speech and the tones.
+
+import ./burette { Burette, DropSize, Microliters, nanoliters_per_microliter }
+import ./chemistry { BadSolution, Ph, Solute, Solution }
+import ./curve { Curve }
+import ./flask { Flask, Swirl, tick_ms }
+
+// What the tutor prepares. The unknown may be either the sample, which is in the flask, or the
+// titrant, which is in the burette.
+pub data Setup {
+  sample: List<Solute>,
+  sample_microliters: Microliters,
+  titrant: List<Solute>,
+  burette_microliters: Microliters,
+  drop_microliters: Microliters,
+}
+
+pub type BadSetup = bad_sample(BadSolution) | bad_titrant(BadSolution) | empty_flask | bad_drop_size
+
+// Explains the problem to the tutor. It quotes no number, since the student may be listening.
+export fn BadSetup.message(self) -> Text {
+  match self {
+    :bad_sample(problem) => "the sample {problem.complaint()}"
+    :bad_titrant(problem) => "the titrant {problem.complaint()}"
+    :empty_flask => "the flask has no sample in it"
+    :bad_drop_size => "a drop must have some volume, and fit in the burette"
+  }
+}
+
+// The frequencies, in hertz, that stand for the acidity of the flask's body and of the patch where
+// drops land. They're the same when the flask is evenly mixed.
+pub data Pitches { flask: F64, patch: F64 }
+
+pub type Titration {
+  curve: Curve,
+  burette: Burette,
+  flask: Flask = Flask.new(),
+  swirl: Swirl = :still,
+
+  // Time that has passed, and is too short to have been simulated yet.
+  spare_ms: u32 = 0,
+}
+  // **Whole drops.** The flask holds exactly the drops that have fallen.
+  claim @flask.added == Int(@burette.drops_released) * @burette.drop_size * 1000
+
+// Begins with the tap closed and the flask still.
+export fn Titration.new(setup: Setup) -> Titration fails BadSetup {
+  sample = Solution.new(setup.sample) catch problem { fail BadSetup.bad_sample(problem) }
+  titrant = Solution.new(setup.titrant) catch problem { fail BadSetup.bad_titrant(problem) }
+  if setup.sample_microliters == 0 { fail :empty_flask }
+  drop_size = DropSize.of(setup.drop_microliters) else fail :bad_drop_size
+  if drop_size > setup.burette_microliters { fail :bad_drop_size }
+
+  Titration {
+    curve: Curve.new(sample, Int(setup.sample_microliters) * nanoliters_per_microliter, titrant),
+    burette: Burette.new(setup.burette_microliters, drop_size),
+  }
+}
+
+// Releases one drop at once. Returns false if the burette is empty.
+export fn Titration.release_drop(edit self) -> Bool {
+  drops = @burette.release(1)
+  @flask.add(volume_of(drops, @burette.drop_size))
+  drops == 1
+}
+
+// Opens the tap, so that drops form and fall as time passes. A flow of 0 closes it.
+export fn Titration.set_flow(edit self, microliters_per_second: u32) {
+  @burette.set_flow(microliters_per_second)
+}
+
+export fn Titration.set_swirl(edit self, swirl: Swirl) { @swirl = swirl }
+
+// Lets time pass. The outcome is the same however the time is divided among calls.
+export fn Titration.advance(edit self, milliseconds: u32) {
+  due = Int(@spare_ms) + milliseconds
+  @spare_ms = u32(due % tick_ms)
+  for _ in 0..due / tick_ms {
+    if @is_at_rest() { break }
+    @tick()
+  }
+}
+
+export fn Titration.drops_released(self) -> u32 { @burette.drops_released }
+
+// Returns the burette's reading.
+export fn Titration.delivered_microliters(self) -> Microliters { @burette.delivered() }
+
+export fn Titration.pitches(self) -> Pitches {
+  Pitches {
+    flask: pitch_of(@curve.ph_at(@flask.mixed)),
+    patch: pitch_of(@curve.ph_at(@flask.patch_dose())),
+  }
+}
+
+fn Titration.tick(edit self) {
+  @flask.mix(@swirl)
+  drops = @burette.run(tick_ms)
+  @flask.add(volume_of(drops, @burette.drop_size))
+}
+
+// Returns true if a tick would change nothing.
+fn Titration.is_at_rest(self) -> Bool { not @burette.is_flowing() and @flask.is_mixed() }
+
+fn volume_of(drops: u32, drop_size: DropSize) -> Int {
+  Int(drops) * drop_size * nanoliters_per_microliter
+}
+
+// Neutral is concert A, and four units of pH make an octave. The pH is rounded to a tenth first, or
+// the opening tone would give the concentration away.
+fn pitch_of(ph: Ph) -> F64 {
+  tenths = (ph + 5).floor_div(10)
+  440.0 * (F64(tenths - 70) / 40.0).exp2()
+}
