@@ -1,0 +1,119 @@
+// A C++20 wrapper for the library's C interface. titration.h documents each call.
+#pragma once
+
+#include <cstdint>
+#include <stdexcept>
+#include <string>
+#include <utility>
+#include <vector>
+
+// Otherwise the C types are hidden, and GCC warns about every class that holds one.
+#define STET_HIDES_NOTHING
+#include "titration.h"
+
+namespace titration {
+
+enum class Swirl : titration_Swirl {
+  still = titration_Swirl_still,
+  gentle = titration_Swirl_gentle,
+  vigorous = titration_Swirl_vigorous,
+};
+
+using Pitches = titration_Pitches;
+
+struct Solute {
+  uint8_t kind;
+  double molarity;
+  std::vector<double> pkas;
+};
+
+inline Solute strong_acid(double molarity) { return {titration_Substance_strong_acid, molarity, {}}; }
+inline Solute strong_base(double molarity) { return {titration_Substance_strong_base, molarity, {}}; }
+
+inline Solute weak_acid(double molarity, std::vector<double> pkas) {
+  return {titration_Substance_weak_acid, molarity, std::move(pkas)};
+}
+
+// The pKas are those of the conjugate acid.
+inline Solute weak_base(double molarity, std::vector<double> pkas) {
+  return {titration_Substance_weak_base, molarity, std::move(pkas)};
+}
+
+struct Setup {
+  std::vector<Solute> sample;
+  uint32_t sample_microliters;
+  std::vector<Solute> titrant;
+  uint32_t burette_microliters;
+  uint32_t drop_microliters;
+};
+
+namespace detail {
+
+// Lends a vector to the library, which only reads a list whose capacity is 0.
+template <class List, class T>
+List lend(const std::vector<T> &items) {
+  return {const_cast<T *>(items.data()), items.size(), 0};
+}
+
+inline std::vector<titration_Solute> lend_each(const std::vector<Solute> &solutes) {
+  std::vector<titration_Solute> lent;
+  for (const Solute &solute : solutes) {
+    titration_Substance substance{};
+    substance.kind = solute.kind;
+    auto &pkas = solute.kind == titration_Substance_weak_base ? substance.weak_base : substance.weak_acid;
+    pkas = lend<titration_F64List>(solute.pkas);
+    lent.push_back({.substance = substance, .molarity = solute.molarity});
+  }
+  return lent;
+}
+
+// Copies a text that the library made, and frees it.
+inline std::string take(titration_Text text) {
+  std::string copy(text.data, text.size);
+  titration_drop_Text(&text);
+  return copy;
+}
+
+}  // namespace detail
+
+// Use each of these from one thread at a time.
+class Titration {
+ public:
+  // Throws std::invalid_argument, with a message for the tutor, if the setup is refused.
+  explicit Titration(const Setup &setup) {
+    using namespace detail;
+    auto sample = lend_each(setup.sample);
+    auto titrant = lend_each(setup.titrant);
+    titration_Setup lent{
+        .sample = lend<titration_SoluteList>(sample),
+        .sample_microliters = setup.sample_microliters,
+        .titrant = lend<titration_SoluteList>(titrant),
+        .burette_microliters = setup.burette_microliters,
+        .drop_microliters = setup.drop_microliters,
+    };
+
+    auto made = titration_Titration_new(&lent);
+    if (made.kind == titration_TitrationOrBadSetup_failed) {
+      throw std::invalid_argument(take(titration_BadSetup_message(&made.failed)));
+    }
+    handle_ = made.ok;
+  }
+
+  Titration(const Titration &) = delete;
+  Titration &operator=(const Titration &) = delete;
+  ~Titration() { titration_drop_Titration(&handle_); }
+
+  bool release_drop() { return titration_Titration_release_drop(&handle_); }
+  void set_flow(uint32_t microliters_per_second) { titration_Titration_set_flow(&handle_, microliters_per_second); }
+  void set_swirl(Swirl swirl) { titration_Titration_set_swirl(&handle_, titration_Swirl(swirl)); }
+  void advance(uint32_t milliseconds) { titration_Titration_advance(&handle_, milliseconds); }
+
+  uint32_t drops_released() const { return titration_Titration_drops_released(&handle_); }
+  uint32_t delivered_microliters() const { return titration_Titration_delivered_microliters(&handle_); }
+  Pitches pitches() const { return titration_Titration_pitches(&handle_); }
+
+ private:
+  titration_Titration handle_;
+};
+
+}  // namespace titration

@@ -1,0 +1,13 @@
+#!/bin/sh
+# Builds the library and its C++ callers, and runs them. It runs in the package's folder.
+set -eu
+
+stet build --lib c titration.stet -o dist/c
+
+compile() {
+  g++ -std=c++20 -O2 -Wall -Wextra -Werror -isystem dist/c "hosts/cpp/$1.cpp" dist/c/libtitration.a \
+    -pthread -o "dist/$1"
+}
+
+compile tests
+dist/tests
