@@ -1,0 +1,50 @@
+import ./samples {
+  bromothymol_blue, fading_pink, methyl_orange, palette, phenolphthalein, thymol_blue, white,
+}
+
+// Lists the colors from acid to base, with the pH at which each gives way to the next.
+fn bands(indicators: [Indicator], swatches: [Swatch] = palette) -> Text {
+  chart = Chart.new(indicators, swatches)
+  var text = "{chart.color_at(min_ph)}"
+  for ph in min_ph + 1..=max_ph {
+    if chart.color_at(ph) != chart.color_at(ph - 1) {
+      text.add(" {(F64(ph) / 100.0).to_fixed(1)} {chart.color_at(ph)}")
+    }
+  }
+
+  text
+}
+
+test "indicators change color within their published ranges" {
+  expect bands([phenolphthalein]) == "colorless 8.4 faint pink 9.5 pink"  // 8.2 to 10
+  expect bands([methyl_orange]) == "red 3.2 orange 4.0 yellow"            // 3.1 to 4.4
+  expect bands([bromothymol_blue]) == "yellow 6.7 green 7.5 blue"         // 6 to 7.6
+
+  // 1.2 to 2.8, and 8 to 9.6
+  expect bands([thymol_blue]) == "red 1.4 orange 2.2 yellow 8.4 green 9.3 blue"
+}
+
+test "two indicators blend, so that pink over yellow looks red" {
+  expect bands([methyl_orange, phenolphthalein]) == "red 3.2 orange 4.0 yellow 8.9 orange 9.9 red"
+}
+
+test "a flask with no indicator stays colorless" { expect bands([]) == "colorless" }
+
+test "swatches that share a name are one color" {
+  renamed = palette.map(swatch => Swatch { ..swatch, name: swatch.name.trim_prefix("faint ") })
+  expect bands([phenolphthalein], renamed) == "colorless 8.4 pink"
+}
+
+test "two pHs of one color may have another color between them" {
+  chart = Chart.new([fading_pink], palette)
+  expect chart.color_at(500) == chart.color_at(1300)
+  expect not chart.is_one_color(500, 1300) and not chart.is_one_color(1300, 500)
+  expect chart.is_one_color(100, 500) and chart.is_one_color(900, 900)
+}
+
+test "colors that can't be described are refused" {
+  expect Chart.new([Indicator { pkas: [], colors: [white] }], palette) fails :bad_indicator_pkas
+  expect Chart.new([Indicator { pkas: [7.0], colors: [white] }], palette) fails :wrong_color_count
+  expect Chart.new([phenolphthalein], []) fails :no_swatches
+  expect Chart.new([phenolphthalein], [Swatch { name: " ", color: white }]) fails :unnamed_swatch
+}
