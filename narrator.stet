@@ -1,0 +1,77 @@
+// Decides what to say about the flask, and in what order. This module is told only the names of
+// colors. It imports nothing that knows a concentration, a pH or a volume, so it can't give one
+// away.
+
+// What there is to see at one moment.
+pub data Sight {
+  // The color of the body of the liquid.
+  flask: Str,
+
+  // True if that color would stay, however long the flask was swirled, so long as no drop fell.
+  will_last: Bool,
+}
+
+pub type Kind =
+  // The whole flask has changed to this color, and swirling won't take it away.
+  | lasting
+  // The same, but it's being told late, and more drops have already undone it or are about to.
+  | overtaken
+  // The body of the flask has reached this color, on its way to another.
+  | turning
+
+pub data Observation { kind: Kind, color: Text }
+
+// Returns a few words of English to speak.
+export fn Observation.text(self) -> Text {
+  match @kind {
+    :lasting => "Now {@color}, and it stays."
+    :overtaken => "Earlier, it was all {@color}."
+    :turning => "Turning {@color}."
+  }
+}
+
+pub type Narrator {
+  // The color that the flask began with, and then each lasting change. Nothing is ever removed, and
+  // `next_change` is the first that hasn't been told.
+  pub readonly changes: List<Text>,
+  pub readonly next_change: Size = 1,
+
+  // The color that the body of the flask is passing through, if it has left the last of `changes`.
+  turning: Text? = none,
+  is_turning_told: Bool = false,
+} where 1 <= next_change <= changes.size
+
+pub fn Narrator.new(color: Str) -> Narrator { Narrator { changes: [color] } }
+
+// Call this whenever the sight may have changed.
+pub fn Narrator.watch(edit self, sight: Sight) {
+  if sight.will_last {
+    if @turning is not none or sight.flask != @lasting_color() { @changes.push(sight.flask) }
+    @turning = none
+  } else if sight.flask != @body_color() {
+    @turning = sight.flask
+    @is_turning_told = false
+  }
+}
+
+// Returns the most important thing that hasn't been said yet, worded for how the flask looks now.
+pub fn Narrator.next(edit self, sight: Sight) -> Observation? {
+  if @changes.get(@next_change) is some(color) {
+    @next_change += 1
+    is_current = @next_change == @changes.size and sight.will_last and sight.flask == color
+    return Observation { kind: if is_current { :lasting } else { :overtaken }, color }
+  }
+
+  if @turning is some(color) and not @is_turning_told {
+    @is_turning_told = true
+    return Observation { kind: :turning, color }
+  }
+
+  none
+}
+
+pub fn Narrator.lasting_color(self) -> Str { @changes[@changes.size - 1] }
+
+fn Narrator.body_color(self) -> Str {
+  if @turning is some(color) { color } else { @lasting_color() }
+}

@@ -1,0 +1,48 @@
+fn settled(color: Str) -> Sight { Sight { flask: color, will_last: true } }
+fn passing(color: Str) -> Sight { Sight { flask: color, will_last: false } }
+
+// Shows the narrator each sight, and then returns all that it has to say.
+fn Narrator.describe(edit self, sights: [Sight]) -> Text {
+  for sight in sights { @watch(sight) }
+
+  var said = List<Text>()
+  while @next(sights[sights.size - 1]) is some(observation) { said.push(observation.text()) }
+  said.join(" ")
+}
+
+test "a lasting change is told once" {
+  var narrator = Narrator.new("yellow")
+  expect narrator.describe([settled("yellow"), passing("yellow")]) == ""
+  expect narrator.describe([settled("blue")]) == "Now blue, and it stays."
+  expect narrator.describe([passing("blue"), settled("blue")]) == ""
+}
+
+test "a color that the flask passes through is only said to be turning" {
+  var narrator = Narrator.new("yellow")
+  expect narrator.describe([passing("green")]) == "Turning green."
+  expect narrator.describe([passing("green")]) == ""
+  expect narrator.describe([settled("blue")]) == "Now blue, and it stays."
+}
+
+test "a passing color that speech missed is left out" {
+  var narrator = Narrator.new("red")
+  expect narrator.describe([passing("orange"), passing("yellow")]) == "Turning yellow."
+  expect narrator.describe([passing("green"), settled("blue")]) == "Now blue, and it stays."
+}
+
+test "lasting changes that speech missed are all told, in the past tense" {
+  var narrator = Narrator.new("red")
+  expect narrator.describe([settled("orange"), settled("yellow"), passing("green")])
+    == "Earlier, it was all orange. Earlier, it was all yellow. Turning green."
+}
+
+test "a change isn't said to stay once another drop has doomed it" {
+  var narrator = Narrator.new("yellow")
+  expect narrator.describe([settled("green"), passing("green")]) == "Earlier, it was all green."
+}
+
+test "a return to the first color is a change too" {
+  var narrator = Narrator.new("colorless")
+  expect narrator.describe([passing("pink")]) == "Turning pink."
+  expect narrator.describe([settled("colorless")]) == "Now colorless, and it stays."
+}
