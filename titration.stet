@@ -2,9 +2,11 @@
 // the speech and the tones.
 
 import ./burette { Burette, DropSize, Microliters, nanoliters_per_microliter }
+import ./chart { BadColors, Chart, Indicator, Swatch }
 import ./chemistry { BadSolution, Ph, Solute, Solution }
 import ./curve { Curve }
 import ./flask { Flask, Swirl, tick_ms }
+import ./narrator { Narrator, Observation, Sight }
 
 // What the tutor prepares. The unknown may be either the sample, which is in the flask, or the
 // titrant, which is in the burette.
@@ -14,15 +16,25 @@ pub data Setup {
   titrant: List<Solute>,
   burette_microliters: Microliters,
   drop_microliters: Microliters,
+  indicators: List<Indicator>,
+
+  // The colors that the student may be told.
+  palette: List<Swatch>,
 }
 
-pub type BadSetup = bad_sample(BadSolution) | bad_titrant(BadSolution) | empty_flask | bad_drop_size
+pub type BadSetup =
+  | bad_sample(BadSolution)
+  | bad_titrant(BadSolution)
+  | bad_colors(BadColors)
+  | empty_flask
+  | bad_drop_size
 
 // Explains the problem to the tutor. It quotes no number, since the student may be listening.
 export fn BadSetup.message(self) -> Text {
   match self {
     :bad_sample(problem) => "the sample {problem.complaint()}"
     :bad_titrant(problem) => "the titrant {problem.complaint()}"
+    :bad_colors(problem) => problem.complaint()
     :empty_flask => "the flask has no sample in it"
     :bad_drop_size => "a drop must have some volume, and fit in the burette"
   }
@@ -34,6 +46,8 @@ pub data Pitches { flask: F64, patch: F64 }
 
 pub type Titration {
   curve: Curve,
+  chart: Chart,
+  narrator: Narrator,
   burette: Burette,
   flask: Flask = Flask.new(),
   swirl: Swirl = :still,
@@ -51,17 +65,20 @@ export fn Titration.new(setup: Setup) -> Titration fails BadSetup {
   if setup.sample_microliters == 0 { fail :empty_flask }
   drop_size = DropSize.of(setup.drop_microliters) else fail :bad_drop_size
   if drop_size > setup.burette_microliters { fail :bad_drop_size }
-
-  Titration {
-    curve: Curve.new(sample, Int(setup.sample_microliters) * nanoliters_per_microliter, titrant),
-    burette: Burette.new(setup.burette_microliters, drop_size),
+  chart = Chart.new(setup.indicators, setup.palette) catch problem {
+    fail BadSetup.bad_colors(problem)
   }
+
+  curve = Curve.new(sample, Int(setup.sample_microliters) * nanoliters_per_microliter, titrant)
+  narrator = Narrator.new(chart.color_at(curve.ph_at(0)))
+  Titration { curve, chart, narrator, burette: Burette.new(setup.burette_microliters, drop_size) }
 }
 
 // Releases one drop at once. Returns false if the burette is empty.
 export fn Titration.release_drop(edit self) -> Bool {
   drops = @burette.release(1)
   @flask.add(volume_of(drops, @burette.drop_size))
+  @narrator.watch(look(@flask, @curve, @chart))
   drops == 1
 }
 
@@ -82,6 +99,15 @@ export fn Titration.advance(edit self, milliseconds: u32) {
   }
 }
 
+// Returns the most important thing that hasn't been said, or none. Call it whenever speech is free,
+// and speak the result at once, since it's worded for this moment and won't be returned again.
+export fn Titration.next_observation(edit self) -> Observation? {
+  @narrator.next(look(@flask, @curve, @chart))
+}
+
+// Returns the color that the body of the flask has now, whether or not it will last.
+export fn Titration.flask_color(self) -> Str { @chart.color_at(@curve.ph_at(@flask.mixed)) }
+
 export fn Titration.drops_released(self) -> u32 { @burette.drops_released }
 
 // Returns the burette's reading.
@@ -98,6 +124,13 @@ fn Titration.tick(edit self) {
   @flask.mix(@swirl)
   drops = @burette.run(tick_ms)
   @flask.add(volume_of(drops, @burette.drop_size))
+  @narrator.watch(look(@flask, @curve, @chart))
+}
+
+// This is all that the narrator ever learns of the chemistry.
+fn look(flask: Flask, curve: Curve, chart: Chart) -> Sight {
+  ph = curve.ph_at(flask.mixed)
+  Sight { flask: chart.color_at(ph), will_last: chart.is_one_color(ph, curve.ph_at(flask.added)) }
 }
 
 // Returns true if a tick would change nothing.

@@ -1,19 +1,47 @@
-import ./samples { acetic, hydrochloric, hydroxide }
+import ./samples {
+  acetic, ammonia, bromothymol_blue, hydrochloric, hydroxide, methyl_orange, palette,
+  phenolphthalein, phosphoric, thymol_blue,
+}
 
-// 25 mL of acid, and 0.1 M sodium hydroxide in drops of 50 µL.
-fn setup_for(acid: Solute) -> Setup {
+// 25 mL of acid, and 0.1 M sodium hydroxide in drops of 50 µL. 0.1 M acid takes 500 drops.
+fn setup_for(acid: Solute, indicators: [Indicator] = [phenolphthalein]) -> Setup {
   Setup {
     sample: [acid],
     sample_microliters: 25_000,
     titrant: [hydroxide(0.1)],
     burette_microliters: 50_000,
     drop_microliters: 50,
+    indicators,
+    palette,
   }
 }
 
 fn Titration.add_and_mix(edit self, drops: Int) {
   for _ in 0..drops { _ = @release_drop() }
   @advance(600_000)
+}
+
+fn Titration.all_said(edit self) -> Text {
+  var said = List<Text>()
+  while @next_observation() is some(observation) { said.push(observation.text()) }
+  said.join(" ")
+}
+
+// Empties the burette, mixing in each drop fully, and lists the drop at which each color came.
+fn end_points(setup: Setup) -> Text {
+  var titration = Titration.new(setup)
+  var points = "{titration.flask_color()}"
+  titration.set_swirl(:vigorous)
+  while titration.release_drop() {
+    titration.advance(10_000)
+    while titration.next_observation() is some(observation) {
+      if observation.kind == :lasting {
+        points.add(", {observation.color} at {titration.drops_released()}")
+      }
+    }
+  }
+
+  points
 }
 
 test "neutral is concert A, and four units of pH are an octave" {
@@ -56,7 +84,50 @@ test "a setup that can't be titrated is refused" {
   expect Titration.new(Setup { ..good, titrant: [hydroxide(F64.nan())] }) fails :bad_titrant(
     :bad_molarity
   )
+  expect Titration.new(Setup { ..good, palette: [] }) fails :bad_colors(:no_swatches)
   expect Titration.new(Setup { ..good, sample_microliters: 0 }) fails :empty_flask
   expect Titration.new(Setup { ..good, drop_microliters: 0 }) fails :bad_drop_size
   expect Titration.new(Setup { ..good, drop_microliters: 50_001 }) fails :bad_drop_size
+}
+
+test "the color changes at the drop that neutralizes the sample" {
+  expect end_points(setup_for(acetic(0.1))) == "colorless, faint pink at 500, pink at 501"
+  expect end_points(setup_for(hydrochloric(0.05), [bromothymol_blue]))
+    == "yellow, green at 250, blue at 251"
+}
+
+test "a badly chosen indicator changes long before the end point" {
+  // The colors change at pH 3.18 and 4.04, which is less than a sixth of the way there.
+  expect end_points(setup_for(acetic(0.1), [methyl_orange])) == "red, orange at 10, yellow at 79"
+}
+
+test "two indicators find both end points of phosphoric acid" {
+  // They're at 400 and 800 drops.
+  expect end_points(setup_for(phosphoric(0.08), [methyl_orange, phenolphthalein]))
+    == "red, orange at 360, yellow at 395, orange at 793, red at 802"
+}
+
+test "a base can be titrated with an acid" {
+  setup = Setup { ..setup_for(ammonia(0.1), [methyl_orange]), titrant: [hydrochloric(0.1)] }
+  expect end_points(setup) == "yellow, orange at 501, red at 507"
+}
+
+test "a color isn't lasting until it has spread through the flask" {
+  var titration = Titration.new(setup_for(hydrochloric(0.1)))
+  titration.add_and_mix(500)
+  expect titration.release_drop()
+  expect titration.all_said() == "" and titration.flask_color() == "colorless"
+
+  titration.advance(1000)
+  expect titration.all_said() == "Turning faint pink."
+
+  titration.advance(10_000)
+  expect titration.all_said() == "Now pink, and it stays." and titration.flask_color() == "pink"
+}
+
+test "every lasting change waits for speech that has stalled" {
+  var titration = Titration.new(setup_for(hydrochloric(0.1), [thymol_blue]))
+  for _ in 0..600 { titration.add_and_mix(1) }
+  expect titration.all_said()
+    == "Earlier, it was all orange. Earlier, it was all yellow. Now blue, and it stays."
 }

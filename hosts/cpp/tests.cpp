@@ -16,12 +16,15 @@ using namespace titration;
 
 // This is neutralized by 500 drops.
 static Setup vinegar() {
+  Rgb white{255, 255, 255}, pink{255, 60, 170};
   return {
       .sample = {weak_acid(0.1, {4.76})},
       .sample_microliters = 25'000,
       .titrant = {strong_base(0.1)},
       .burette_microliters = 50'000,
       .drop_microliters = 50,
+      .indicators = {{.pkas = {9.4}, .colors = {white, pink}}},
+      .palette = {{"colorless", white}, {"faint pink", {255, 215, 235}}, {"pink", pink}},
   };
 }
 
@@ -57,6 +60,22 @@ static void the_two_pitches_meet_as_the_flask_is_swirled() {
   EXPECT(lab.pitches().flask == lab.pitches().patch);
 }
 
+static void the_end_point_is_announced_at_its_drop() {
+  Titration lab(vinegar());
+  EXPECT(lab.flask_color() == "colorless");
+
+  lab.set_swirl(Swirl::gentle);
+  std::optional<Observation> heard;
+  while (!(heard && heard->kind == Kind::lasting) && lab.release_drop()) {
+    lab.advance(10'000);
+    heard = lab.next_observation();
+  }
+
+  EXPECT(lab.delivered_microliters() == 25'000);
+  EXPECT(heard->color == "faint pink" && heard->text == "Now faint pink, and it stays.");
+  EXPECT(!lab.next_observation());
+}
+
 static void a_bad_setup_is_explained() {
   Setup setup = vinegar();
   setup.sample = {weak_acid(0.1, {})};
@@ -70,5 +89,6 @@ static void a_bad_setup_is_explained() {
 int main() {
   only_whole_drops_are_delivered();
   the_two_pitches_meet_as_the_flask_is_swirled();
+  the_end_point_is_announced_at_its_drop();
   a_bad_setup_is_explained();
 }

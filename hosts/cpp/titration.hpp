@@ -2,6 +2,7 @@
 #pragma once
 
 #include <cstdint>
+#include <optional>
 #include <stdexcept>
 #include <string>
 #include <utility>
@@ -19,7 +20,21 @@ enum class Swirl : titration_Swirl {
   vigorous = titration_Swirl_vigorous,
 };
 
+enum class Kind : titration_Kind {
+  lasting = titration_Kind_lasting,
+  overtaken = titration_Kind_overtaken,
+  turning = titration_Kind_turning,
+};
+
+// `text` is in English. For other wording, build your own from `kind` and `color`.
+struct Observation {
+  Kind kind;
+  std::string color;
+  std::string text;
+};
+
 using Pitches = titration_Pitches;
+using Rgb = titration_Rgb;
 
 struct Solute {
   uint8_t kind;
@@ -39,12 +54,25 @@ inline Solute weak_base(double molarity, std::vector<double> pkas) {
   return {titration_Substance_weak_base, molarity, std::move(pkas)};
 }
 
+struct Indicator {
+  std::vector<double> pkas;
+  std::vector<Rgb> colors;
+};
+
+// The name has to be UTF-8.
+struct Swatch {
+  std::string name;
+  Rgb color;
+};
+
 struct Setup {
   std::vector<Solute> sample;
   uint32_t sample_microliters;
   std::vector<Solute> titrant;
   uint32_t burette_microliters;
   uint32_t drop_microliters;
+  std::vector<Indicator> indicators;
+  std::vector<Swatch> palette;
 };
 
 namespace detail {
@@ -67,6 +95,20 @@ inline std::vector<titration_Solute> lend_each(const std::vector<Solute> &solute
   return lent;
 }
 
+inline std::vector<titration_Indicator> lend_each(const std::vector<Indicator> &indicators) {
+  std::vector<titration_Indicator> lent;
+  for (const auto &[pkas, colors] : indicators) {
+    lent.push_back({.pkas = lend<titration_F64List>(pkas), .colors = lend<titration_RgbList>(colors)});
+  }
+  return lent;
+}
+
+inline std::vector<titration_Swatch> lend_each(const std::vector<Swatch> &palette) {
+  std::vector<titration_Swatch> lent;
+  for (const auto &[name, color] : palette) lent.push_back({.name = {name.data(), name.size(), 0}, .color = color});
+  return lent;
+}
+
 // Copies a text that the library made, and frees it.
 inline std::string take(titration_Text text) {
   std::string copy(text.data, text.size);
@@ -84,12 +126,16 @@ class Titration {
     using namespace detail;
     auto sample = lend_each(setup.sample);
     auto titrant = lend_each(setup.titrant);
+    auto indicators = lend_each(setup.indicators);
+    auto palette = lend_each(setup.palette);
     titration_Setup lent{
         .sample = lend<titration_SoluteList>(sample),
         .sample_microliters = setup.sample_microliters,
         .titrant = lend<titration_SoluteList>(titrant),
         .burette_microliters = setup.burette_microliters,
         .drop_microliters = setup.drop_microliters,
+        .indicators = lend<titration_IndicatorList>(indicators),
+        .palette = lend<titration_SwatchList>(palette),
     };
 
     auto made = titration_Titration_new(&lent);
@@ -107,6 +153,18 @@ class Titration {
   void set_flow(uint32_t microliters_per_second) { titration_Titration_set_flow(&handle_, microliters_per_second); }
   void set_swirl(Swirl swirl) { titration_Titration_set_swirl(&handle_, titration_Swirl(swirl)); }
   void advance(uint32_t milliseconds) { titration_Titration_advance(&handle_, milliseconds); }
+
+  std::optional<Observation> next_observation() {
+    auto next = titration_Titration_next_observation(&handle_);
+    if (!next.is_some) return std::nullopt;
+    std::string text = detail::take(titration_Observation_text(&next.value));
+    return Observation{Kind(next.value.kind), detail::take(next.value.color), std::move(text)};
+  }
+
+  std::string flask_color() const {
+    titration_Str color = titration_Titration_flask_color(&handle_);
+    return {color.data, color.size};
+  }
 
   uint32_t drops_released() const { return titration_Titration_drops_released(&handle_); }
   uint32_t delivered_microliters() const { return titration_Titration_delivered_microliters(&handle_); }
