@@ -2,12 +2,18 @@
 // colors. It imports nothing that knows a concentration, a pH or a volume, so it can't give one
 // away.
 
+import ./flashes { Flashes }
+
 // What there is to see at one moment.
 pub data Sight {
   // The color of the body of the liquid.
   flask: Str,
 
-  // True if that color would stay, however long the flask was swirled, so long as no drop fell.
+  // The color of the patch where drops land.
+  patch: Str,
+
+  // True if the body's color would stay, however long the flask was swirled, so long as no drop
+  // fell.
   will_last: Bool,
 }
 
@@ -18,6 +24,12 @@ pub type Kind =
   | overtaken
   // The body of the flask has reached this color, on its way to another.
   | turning
+  // This color has appeared where the drops land.
+  | flash
+  // The patch where the drops land is slow to fade, and has this color now.
+  | lingering
+  // The lingering patch has gone, and left the flask this color, as it was before.
+  | faded
 
 pub data Observation { kind: Kind, color: Text }
 
@@ -27,6 +39,9 @@ export fn Observation.text(self) -> Text {
     :lasting => "Now {@color}, and it stays."
     :overtaken => "Earlier, it was all {@color}."
     :turning => "Turning {@color}."
+    :flash => "Flashes {@color}."
+    :lingering => "Patch lingering, {@color}."
+    :faded => "Patch gone, still {@color}."
   }
 }
 
@@ -39,12 +54,18 @@ pub type Narrator {
   // The color that the body of the flask is passing through, if it has left the last of `changes`.
   turning: Text? = none,
   is_turning_told: Bool = false,
+  flashes: Flashes = Flashes.new(),
 } where 1 <= next_change <= changes.size
 
 pub fn Narrator.new(color: Str) -> Narrator { Narrator { changes: [color] } }
 
-// Call this whenever the sight may have changed.
-pub fn Narrator.watch(edit self, sight: Sight) {
+// Call this whenever time has passed, or the sight may have changed.
+pub fn Narrator.watch(edit self, sight: Sight, elapsed_ms: u16) {
+  @flashes.watch(if sight.patch == sight.flask { none } else { sight.patch }, elapsed_ms)
+
+  // A flash that has spread to the whole flask didn't fade, and is no longer the news.
+  if sight.flask != @body_color() { @flashes.dismiss() }
+
   if sight.will_last {
     if @turning is not none or sight.flask != @lasting_color() { @changes.push(sight.flask) }
     @turning = none
@@ -67,8 +88,15 @@ pub fn Narrator.next(edit self, sight: Sight) -> Observation? {
     return Observation { kind: :turning, color }
   }
 
-  none
+  match try @flashes.take_news() {
+    :flash(color) => Observation { kind: :flash, color }
+    :lingering => Observation { kind: :lingering, color: sight.patch }
+    :faded => Observation { kind: :faded, color: sight.flask }
+  }
 }
+
+// Returns true if time alone may change what there is to say.
+pub fn Narrator.is_timing(self) -> Bool { @flashes.is_timing() }
 
 pub fn Narrator.lasting_color(self) -> Str { @changes[@changes.size - 1] }
 

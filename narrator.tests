@@ -1,9 +1,11 @@
-fn settled(color: Str) -> Sight { Sight { flask: color, will_last: true } }
-fn passing(color: Str) -> Sight { Sight { flask: color, will_last: false } }
+fn settled(color: Str) -> Sight { Sight { flask: color, patch: color, will_last: true } }
+fn passing(color: Str) -> Sight { Sight { flask: color, patch: color, will_last: false } }
 
-// Shows the narrator each sight, and then returns all that it has to say.
+fn patched(sight: Sight, patch: Str) -> Sight { Sight { ..sight, patch } }
+
+// Shows the narrator each sight, a second apart, and then returns all that it has to say.
 fn Narrator.describe(edit self, sights: [Sight]) -> Text {
-  for sight in sights { @watch(sight) }
+  for sight in sights { @watch(sight, 1000) }
 
   var said = List<Text>()
   while @next(sights[sights.size - 1]) is some(observation) { said.push(observation.text()) }
@@ -45,4 +47,28 @@ test "a return to the first color is a change too" {
   var narrator = Narrator.new("colorless")
   expect narrator.describe([passing("pink")]) == "Turning pink."
   expect narrator.describe([settled("colorless")]) == "Now colorless, and it stays."
+}
+
+test "a patch flashes, lingers and fades, and is never said to stay" {
+  var narrator = Narrator.new("colorless")
+  strong = patched(settled("colorless"), "pink")
+  weak = patched(settled("colorless"), "faint pink")
+  expect narrator.describe([strong]) == "Flashes pink."
+  expect narrator.describe([strong, weak]) == "Patch lingering, faint pink."
+  expect narrator.describe([settled("colorless")]) == "Patch gone, still colorless."
+}
+
+test "a patch that takes over the flask isn't said to have gone" {
+  var narrator = Narrator.new("colorless")
+  flash = patched(passing("colorless"), "pink")
+  expect narrator.describe([flash, flash, flash, settled("pink")]) == "Now pink, and it stays."
+}
+
+test "news of the whole flask comes before a later flash" {
+  var narrator = Narrator.new("red")
+  expect narrator.describe([
+    settled("orange"),
+    passing("yellow"),
+    patched(passing("yellow"), "blue"),
+  ]) == "Earlier, it was all orange. Turning yellow. Flashes blue."
 }

@@ -78,7 +78,7 @@ export fn Titration.new(setup: Setup) -> Titration fails BadSetup {
 export fn Titration.release_drop(edit self) -> Bool {
   drops = @burette.release(1)
   @flask.add(volume_of(drops, @burette.drop_size))
-  @narrator.watch(look(@flask, @curve, @chart))
+  @narrator.watch(look(@flask, @curve, @chart), 0)
   drops == 1
 }
 
@@ -124,17 +124,23 @@ fn Titration.tick(edit self) {
   @flask.mix(@swirl)
   drops = @burette.run(tick_ms)
   @flask.add(volume_of(drops, @burette.drop_size))
-  @narrator.watch(look(@flask, @curve, @chart))
+  @narrator.watch(look(@flask, @curve, @chart), tick_ms)
 }
 
 // This is all that the narrator ever learns of the chemistry.
 fn look(flask: Flask, curve: Curve, chart: Chart) -> Sight {
   ph = curve.ph_at(flask.mixed)
-  Sight { flask: chart.color_at(ph), will_last: chart.is_one_color(ph, curve.ph_at(flask.added)) }
+  Sight {
+    flask: chart.color_at(ph),
+    patch: chart.color_at(curve.ph_at(flask.patch_dose())),
+    will_last: chart.is_one_color(ph, curve.ph_at(flask.added)),
+  }
 }
 
 // Returns true if a tick would change nothing.
-fn Titration.is_at_rest(self) -> Bool { not @burette.is_flowing() and @flask.is_mixed() }
+fn Titration.is_at_rest(self) -> Bool {
+  not @burette.is_flowing() and @flask.is_mixed() and not @narrator.is_timing()
+}
 
 fn volume_of(drops: u32, drop_size: DropSize) -> Int {
   Int(drops) * drop_size * nanoliters_per_microliter

@@ -116,7 +116,7 @@ test "a color isn't lasting until it has spread through the flask" {
   var titration = Titration.new(setup_for(hydrochloric(0.1)))
   titration.add_and_mix(500)
   expect titration.release_drop()
-  expect titration.all_said() == "" and titration.flask_color() == "colorless"
+  expect titration.all_said() == "Flashes pink." and titration.flask_color() == "colorless"
 
   titration.advance(1000)
   expect titration.all_said() == "Turning faint pink."
@@ -130,4 +130,32 @@ test "every lasting change waits for speech that has stalled" {
   for _ in 0..600 { titration.add_and_mix(1) }
   expect titration.all_said()
     == "Earlier, it was all orange. Earlier, it was all yellow. Now blue, and it stays."
+}
+
+// Returns all that's said about one drop of a gently swirled titration, by speech that's never
+// busy.
+fn said_of_drop(drop: Int) -> Text {
+  var titration = Titration.new(setup_for(acetic(0.1))), said = ""
+  titration.add_and_mix(drop - 1)
+  titration.set_swirl(:gentle)
+  _ = titration.release_drop()
+  for ms in 0..10_000 by 10 {
+    while titration.next_observation() is some(observation) {
+      said.add("{ms} ms: {observation.text()} ")
+    }
+
+    titration.advance(10)
+  }
+
+  said.trim()
+}
+
+test "flashes begin as the end point nears, and then linger for longer" {
+  expect said_of_drop(300) == ""
+  expect said_of_drop(450) == "0 ms: Flashes pink."
+
+  lingering = "0 ms: Flashes pink. 1500 ms: Patch lingering, pink."
+  expect said_of_drop(495) == "{lingering} 1780 ms: Patch gone, still colorless."
+  expect said_of_drop(499) == "{lingering} 2750 ms: Patch gone, still colorless."
+  expect said_of_drop(500) == "{lingering} 1540 ms: Now faint pink, and it stays."
 }

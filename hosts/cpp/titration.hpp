@@ -24,6 +24,9 @@ enum class Kind : titration_Kind {
   lasting = titration_Kind_lasting,
   overtaken = titration_Kind_overtaken,
   turning = titration_Kind_turning,
+  flash = titration_Kind_flash,
+  lingering = titration_Kind_lingering,
+  faded = titration_Kind_faded,
 };
 
 // `text` is in English. For other wording, build your own from `kind` and `color`.

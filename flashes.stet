@@ -1,0 +1,44 @@
+// Follows the patch where drops land, whose color comes and goes. Only its latest news is kept,
+// since a description of a flash is no use once the next has begun.
+
+pub type News = flash(Text) | lingering | faded
+
+// By this age a flash is old news. Either it has gone, or it's lingering.
+const flash_ms = 1500
+
+// A student who has heard of a lingering patch is waiting for its end, so that news keeps longer.
+const faded_ms = 10_000
+
+// The numbers are milliseconds since the phase began.
+type Phase = quiet | young(Int) | lingering | gone(Int)
+
+pub type Flashes { is_showing: Bool = false, phase: Phase = :quiet, news: News? = none }
+
+pub fn Flashes.new() -> Flashes { Flashes {} }
+
+// `color` is the patch's, or none if it looks like the rest of the flask.
+pub fn Flashes.watch(edit self, color: Str?, elapsed_ms: u16) {
+  was_showing = @is_showing
+  @is_showing = color is not none
+  if color is some(shown) and not was_showing {
+    (@phase, @news) = (:young(0), :flash(shown))
+    return
+  }
+
+  match @phase {
+    :young(age) if age + elapsed_ms < flash_ms => @phase = :young(age + elapsed_ms)
+    :young(_) if @is_showing => (@phase, @news) = (:lingering, :lingering)
+    :lingering if not @is_showing => (@phase, @news) = (:gone(0), :faded)
+    :gone(age) if age + elapsed_ms < faded_ms => @phase = :gone(age + elapsed_ms)
+    :young(_) | :gone(_) => @dismiss()
+    :lingering | :quiet => {}
+  }
+}
+
+// Says no more about the present flash.
+pub fn Flashes.dismiss(edit self) { (@phase, @news) = (:quiet, none) }
+
+pub fn Flashes.take_news(edit self) -> News? { @news.take() }
+
+// Returns true if time alone may bring news, or make it stale.
+pub fn Flashes.is_timing(self) -> Bool { @phase is :young(_) | :gone(_) }
