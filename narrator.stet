@@ -15,6 +15,7 @@ pub data Sight {
   // True if the body's color would stay, however long the flask was swirled, so long as no drop
   // fell.
   will_last: Bool,
+  is_burette_empty: Bool,
 }
 
 pub type Kind =
@@ -24,6 +25,8 @@ pub type Kind =
   | overtaken
   // The body of the flask has reached this color, on its way to another.
   | turning
+  // No more drops can fall. The color is the body's.
+  | burette_empty
   // This color has appeared where the drops land.
   | flash
   // The patch where the drops land is slow to fade, and has this color now.
@@ -39,6 +42,7 @@ export fn Observation.text(self) -> Text {
     :lasting => "Now {@color}, and it stays."
     :overtaken => "Earlier, it was all {@color}."
     :turning => "Turning {@color}."
+    :burette_empty => "The burette is empty."
     :flash => "Flashes {@color}."
     :lingering => "Patch lingering, {@color}."
     :faded => "Patch gone, still {@color}."
@@ -54,6 +58,7 @@ pub type Narrator {
   // The color that the body of the flask is passing through, if it has left the last of `changes`.
   turning: Text? = none,
   is_turning_told: Bool = false,
+  is_empty_told: Bool = false,
   flashes: Flashes = Flashes.new(),
 } where 1 <= next_change <= changes.size
 
@@ -88,10 +93,26 @@ pub fn Narrator.next(edit self, sight: Sight) -> Observation? {
     return Observation { kind: :turning, color }
   }
 
+  if sight.is_burette_empty and not @is_empty_told {
+    @is_empty_told = true
+    return Observation { kind: :burette_empty, color: sight.flask }
+  }
+
   match try @flashes.take_news() {
     :flash(color) => Observation { kind: :flash, color }
     :lingering => Observation { kind: :lingering, color: sight.patch }
     :faded => Observation { kind: :faded, color: sight.flask }
+  }
+}
+
+// Returns true if what's waiting is worth cutting short an observation of this kind.
+pub fn Narrator.should_interrupt(self, speaking: Kind) -> Bool {
+  has_change = @next_change < @changes.size
+  match speaking {
+    // These are only said once, so cutting one short would lose it.
+    :lasting | :overtaken | :burette_empty => false
+    :turning => has_change
+    :flash | :lingering | :faded => has_change or (@turning is not none and not @is_turning_told)
   }
 }
 

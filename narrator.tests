@@ -1,5 +1,8 @@
-fn settled(color: Str) -> Sight { Sight { flask: color, patch: color, will_last: true } }
-fn passing(color: Str) -> Sight { Sight { flask: color, patch: color, will_last: false } }
+fn settled(color: Str) -> Sight {
+  Sight { flask: color, patch: color, will_last: true, is_burette_empty: false }
+}
+
+fn passing(color: Str) -> Sight { Sight { ..settled(color), will_last: false } }
 
 fn patched(sight: Sight, patch: Str) -> Sight { Sight { ..sight, patch } }
 
@@ -71,4 +74,24 @@ test "news of the whole flask comes before a later flash" {
     passing("yellow"),
     patched(passing("yellow"), "blue"),
   ]) == "Earlier, it was all orange. Turning yellow. Flashes blue."
+}
+
+test "an empty burette is told once, after the flask's news and before a flash" {
+  var narrator = Narrator.new("yellow")
+  empty = Sight { ..passing("green"), is_burette_empty: true }
+  expect narrator.describe([empty, patched(empty, "blue")])
+    == "Turning green. The burette is empty. Flashes blue."
+  expect narrator.describe([empty]) == ""
+}
+
+fn kinds_interrupted_by(sight: Sight) -> List<Kind> {
+  var narrator = Narrator.new("yellow")
+  narrator.watch(sight, 10)
+  Kind.all.filter(kind => narrator.should_interrupt(kind))
+}
+
+test "news of the whole flask interrupts only what's less important" {
+  expect kinds_interrupted_by(settled("blue")) == [:turning, :flash, :lingering, :faded]
+  expect kinds_interrupted_by(passing("green")) == [:flash, :lingering, :faded]
+  expect kinds_interrupted_by(patched(settled("yellow"), "blue")).is_empty()
 }

@@ -6,7 +6,7 @@ import ./chart { BadColors, Chart, Indicator, Swatch }
 import ./chemistry { BadSolution, Ph, Solute, Solution }
 import ./curve { Curve }
 import ./flask { Flask, Swirl, tick_ms }
-import ./narrator { Narrator, Observation, Sight }
+import ./narrator { Kind, Narrator, Observation, Sight }
 
 // What the tutor prepares. The unknown may be either the sample, which is in the flask, or the
 // titrant, which is in the burette.
@@ -78,7 +78,7 @@ export fn Titration.new(setup: Setup) -> Titration fails BadSetup {
 export fn Titration.release_drop(edit self) -> Bool {
   drops = @burette.release(1)
   @flask.add(volume_of(drops, @burette.drop_size))
-  @narrator.watch(look(@flask, @curve, @chart), 0)
+  @narrator.watch(look(@burette, @flask, @curve, @chart), 0)
   drops == 1
 }
 
@@ -102,7 +102,13 @@ export fn Titration.advance(edit self, milliseconds: u32) {
 // Returns the most important thing that hasn't been said, or none. Call it whenever speech is free,
 // and speak the result at once, since it's worded for this moment and won't be returned again.
 export fn Titration.next_observation(edit self) -> Observation? {
-  @narrator.next(look(@flask, @curve, @chart))
+  @narrator.next(look(@burette, @flask, @curve, @chart))
+}
+
+// Returns true if the observation that's being spoken should be cut short for the next one. It
+// never does for a lasting change.
+export fn Titration.should_interrupt(self, speaking: Kind) -> Bool {
+  @narrator.should_interrupt(speaking)
 }
 
 // Returns the color that the body of the flask has now, whether or not it will last.
@@ -124,16 +130,17 @@ fn Titration.tick(edit self) {
   @flask.mix(@swirl)
   drops = @burette.run(tick_ms)
   @flask.add(volume_of(drops, @burette.drop_size))
-  @narrator.watch(look(@flask, @curve, @chart), tick_ms)
+  @narrator.watch(look(@burette, @flask, @curve, @chart), tick_ms)
 }
 
 // This is all that the narrator ever learns of the chemistry.
-fn look(flask: Flask, curve: Curve, chart: Chart) -> Sight {
+fn look(burette: Burette, flask: Flask, curve: Curve, chart: Chart) -> Sight {
   ph = curve.ph_at(flask.mixed)
   Sight {
     flask: chart.color_at(ph),
     patch: chart.color_at(curve.ph_at(flask.patch_dose())),
     will_last: chart.is_one_color(ph, curve.ph_at(flask.added)),
+    is_burette_empty: burette.is_empty(),
   }
 }
 

@@ -76,6 +76,7 @@ test "an open tap runs until the burette is empty" {
 
   titration.advance(u32.max_value())
   expect titration.delivered_microliters() == 50_000 and not titration.release_drop()
+  expect titration.all_said() == "Now pink, and it stays. The burette is empty."
 }
 
 test "a setup that can't be titrated is refused" {

@@ -76,6 +76,16 @@ static void the_end_point_is_announced_at_its_drop() {
   EXPECT(!lab.next_observation());
 }
 
+static void the_end_point_interrupts_a_flash() {
+  Titration lab(vinegar());
+  for (int drop = 0; drop < 510; drop++) lab.release_drop();
+  EXPECT(lab.next_observation()->kind == Kind::flash && !lab.should_interrupt(Kind::flash));
+
+  lab.advance(60'000);
+  EXPECT(lab.should_interrupt(Kind::flash) && !lab.should_interrupt(Kind::lasting));
+  EXPECT(lab.next_observation()->text == "Now pink, and it stays.");
+}
+
 static void a_bad_setup_is_explained() {
   Setup setup = vinegar();
   setup.sample = {weak_acid(0.1, {})};
@@ -90,5 +100,6 @@ int main() {
   only_whole_drops_are_delivered();
   the_two_pitches_meet_as_the_flask_is_swirled();
   the_end_point_is_announced_at_its_drop();
+  the_end_point_interrupts_a_flash();
   a_bad_setup_is_explained();
 }

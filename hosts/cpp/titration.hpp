@@ -24,6 +24,7 @@ enum class Kind : titration_Kind {
   lasting = titration_Kind_lasting,
   overtaken = titration_Kind_overtaken,
   turning = titration_Kind_turning,
+  burette_empty = titration_Kind_burette_empty,
   flash = titration_Kind_flash,
   lingering = titration_Kind_lingering,
   faded = titration_Kind_faded,
@@ -162,6 +163,10 @@ class Titration {
     if (!next.is_some) return std::nullopt;
     std::string text = detail::take(titration_Observation_text(&next.value));
     return Observation{Kind(next.value.kind), detail::take(next.value.color), std::move(text)};
+  }
+
+  bool should_interrupt(Kind speaking) const {
+    return titration_Titration_should_interrupt(&handle_, titration_Kind(speaking));
   }
 
   std::string flask_color() const {
