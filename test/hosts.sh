@@ -11,3 +11,7 @@ compile() {
 
 compile tests
 dist/tests
+
+compile tutor
+echo 's f 40. c 5. r 16d 9. d 4. d p 4. r' | dist/tutor > dist/lesson.txt
+diff hosts/cpp/lesson.txt dist/lesson.txt
