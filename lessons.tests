@@ -1,0 +1,171 @@
+// Plays generated lessons through the public calls, and checks the rules in NOTES.md.
+
+import ./chart { Indicator }
+import ./chemistry { Solute }
+import ./flask { Swirl }
+import ./narrator { Observation }
+import ./samples {
+  acetic, ammonia, fading_pink, hydrochloric, hydroxide, methyl_orange, palette, phenolphthalein,
+  phosphoric, thymol_blue,
+}
+import ./titration { Setup, Titration }
+
+type Flask = vinegar | phosphoric | ammonia | fading
+type Tap = Int where 0 <= it <= 200
+type Tenths = Int where 0 <= it <= 30
+type Step = drop | flow(Tap) | swirl(Swirl) | wait(Tenths) | listen
+
+// The sample takes only about ten drops, so that a short lesson reaches every color.
+fn small_setup(sample: Solute, titrant: Solute, indicators: [Indicator]) -> Setup {
+  Setup {
+    sample: [sample],
+    sample_microliters: 5000,
+    titrant: [titrant],
+    burette_microliters: 1525,
+    drop_microliters: 50,
+    indicators,
+    palette,
+  }
+}
+
+fn Flask.setup(self) -> Setup {
+  match self {
+    :vinegar => small_setup(acetic(0.01), hydroxide(0.1), [phenolphthalein])
+    :phosphoric => small_setup(phosphoric(0.005), hydroxide(0.1), [methyl_orange, thymol_blue])
+    :ammonia => small_setup(ammonia(0.01), hydrochloric(0.1), [thymol_blue])
+    :fading => small_setup(acetic(0.01), hydroxide(0.1), [fading_pink])
+  }
+}
+
+// Takes a step, passing its time in frames, and returns what was heard.
+fn perform(edit titration: Titration, step: Step, frame_ms: u32 = 10_000) -> Observation? {
+  match step {
+    :drop => _ = titration.release_drop()
+    :flow(rate) => titration.set_flow(u32(rate))
+    :swirl(swirl) => titration.set_swirl(swirl)
+    :wait(tenths) => {
+      var left = u32(tenths * 100)
+      while left > 0 {
+        frame = min(left, frame_ms)
+        titration.advance(frame)
+        left -= frame
+      }
+    }
+    :listen => return titration.next_observation()
+  }
+
+  none
+}
+
+// Closes the tap on a copy and swirls it. Returns true if the flask has this color throughout.
+fn survives_swirling(titration: Titration, color: Str) -> Bool {
+  var swirled = copy titration
+  swirled.set_flow(0)
+  swirled.set_swirl(:vigorous)
+  for _ in 0..700 {
+    if swirled.flask_color() != color { return false }
+    swirled.advance(10)
+  }
+
+  true
+}
+
+fn changes_heard(edit titration: Titration) -> List<Text> {
+  var colors = List<Text>()
+  while titration.next_observation() is some(observation) {
+    if observation.kind is :lasting | :overtaken { colors.push(observation.color) }
+  }
+
+  colors
+}
+
+test "a color that's said to stay survives swirling" (flask: Flask, steps: List<Step>) {
+  var titration = Titration.new(flask.setup())
+  for step in steps {
+    _ = perform(edit titration, step)
+    if titration.next_observation() is some(heard) and heard.kind == :lasting {
+      expect survives_swirling(titration, heard.color)
+    }
+  }
+}
+
+test "slow speech tells the same lasting changes as instant speech" (
+  flask: Flask,
+  steps: List<Step>,
+) {
+  var slow = Titration.new(flask.setup()), slow_heard = List<Text>()
+  var instant = copy slow, instant_heard = List<Text>()
+  first_color = copy slow.flask_color()
+  ending: List<Step> = [:flow(0), :swirl(:vigorous), :wait(30), :wait(30), :wait(30)]
+  for step in steps + ending {
+    if perform(edit slow, step) is some(heard) and heard.kind is :lasting | :overtaken {
+      slow_heard.push(heard.color)
+    }
+
+    _ = perform(edit instant, step)
+    instant_heard.append(changes_heard(edit instant))
+  }
+
+  expect slow_heard + changes_heard(edit slow) == instant_heard
+
+  // The student ends up knowing the color that's there.
+  expect (instant_heard.last() else first_color) == slow.flask_color()
+}
+
+test "the reading is the whole drops that were asked for or had time to form" (steps: List<Step>) {
+  var titration = Titration.new(Flask.vinegar.setup()), single_drops = 0, rate = 0, nanoliters = 0
+  for step in steps {
+    _ = perform(edit titration, step)
+    match step {
+      :drop => single_drops += 1
+      :flow(next_rate) => rate = next_rate
+      :wait(tenths) => nanoliters += rate * tenths * 100
+      :swirl(_) | :listen => {}
+    }
+
+    drops = min(single_drops + nanoliters / 50_000, 30)
+    expect titration.drops_released() == drops and titration.delivered_microliters() == drops * 50
+  }
+}
+
+test "the frame rate changes nothing" (flask: Flask, steps: List<Step>) {
+  var smooth = Titration.new(flask.setup())
+  var jerky = copy smooth
+  for step in steps {
+    expect perform(edit smooth, step, frame_ms: 7) == perform(edit jerky, step)
+    expect smooth.pitches() == jerky.pitches()
+    expect smooth.drops_released() == jerky.drops_released()
+  }
+}
+
+// Lets the whole burette trickle into a swirled flask, and returns all that's said.
+fn words_for(setup: Setup) -> List<Text> {
+  var titration = Titration.new(setup), said = List<Text>()
+  titration.set_swirl(:gentle)
+  titration.set_flow(10)
+  for _ in 0..160 {
+    titration.advance(1000)
+    if titration.next_observation() is some(heard) { said.push(heard.text()) }
+  }
+
+  said
+}
+
+test "concentrations that look alike sound alike" {
+  // The same amount of acid is in both flasks, at a tenth of the concentration in one.
+  strong = small_setup(hydrochloric(0.0105), hydroxide(0.1), [phenolphthalein])
+  weak = Setup { ..strong, sample: [hydrochloric(0.00105)], sample_microliters: 50_000 }
+  expect words_for(strong) == words_for(weak)
+  expect words_for(strong).has("Now pink, and it stays.")
+}
+
+test "nothing that's said has a number in it" (flask: Flask, steps: List<Step>) {
+  var titration = Titration.new(flask.setup())
+  for step in steps {
+    _ = perform(edit titration, step)
+    while titration.next_observation() is some(heard) {
+      expect palette.any(swatch => swatch.name == heard.color)
+      expect not heard.text().bytes.any(byte => byte.is_digit())
+    }
+  }
+}
