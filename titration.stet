@@ -4,7 +4,7 @@
 import ./burette { Burette, DropSize, Microliters, nanoliters_per_microliter }
 import ./chart { BadColors, Chart, Indicator, Swatch }
 import ./chemistry { BadSolution, Ph, Solute, Solution }
-import ./curve { Curve }
+import ./curve { Curve, ph_lies_between }
 import ./flask { Flask, Swirl, tick_ms }
 import ./narrator { Kind, Narrator, Observation, Sight }
 
@@ -58,8 +58,40 @@ pub type Titration {
   // **Whole drops.** The flask holds exactly the drops that have fallen.
   claim @flask.added == Int(@burette.drops_released) * @burette.drop_size * 1000
 
+  // **No false end point.** A change is queued only if no amount of mixing would undo it. `advance`
+  // is left out because it may queue several, each in its own `tick`.
+  claim every method except [advance] {
+    @narrator.changes == old @narrator.changes
+      or (@narrator.changes == old @narrator.changes + [@flask_color()]
+        and @will_keep(@flask_color()))
+  }
+
+  // Mixing only moves toward an even flask, and the chemistry stays as it was.
+  claim every method {
+    @flask.mixed >= old @flask.mixed and @curve == old @curve and @chart == old @chart
+  }
+
+  // **Nothing lost.** An evenly mixed flask has the color that was queued last. Nothing leaves the
+  // queue, except by being returned to the caller.
+  claim if @flask.is_mixed() { @narrator.lasting_color() == @flask_color() }
+  claim every method { @narrator.changes.starts_with(old @narrator.changes) }
+  claim every method except [next_observation] {
+    @narrator.next_change == old @narrator.next_change
+  }
+
+// Returns true if the flask has this color now, and at every stage until it's evenly mixed.
+spec fn Titration.will_keep(self, color: Str) -> Bool {
+  every dose in @flask.mixed..=@flask.added { @chart.color_at(@curve.ph_at(dose)) == color }
+}
+
 // Begins with the tap closed and the flask still.
 export fn Titration.new(setup: Setup) -> Titration fails BadSetup {
+  claim if succeeds {
+    result.drops_released() == 0
+      and result.burette.drop_size == setup.drop_microliters
+      and result.burette.capacity == setup.burette_microliters
+  }
+
   sample = Solution.new(setup.sample) catch problem { fail BadSetup.bad_sample(problem) }
   titrant = Solution.new(setup.titrant) catch problem { fail BadSetup.bad_titrant(problem) }
   if setup.sample_microliters == 0 { fail :empty_flask }
@@ -76,6 +108,10 @@ export fn Titration.new(setup: Setup) -> Titration fails BadSetup {
 
 // Releases one drop at once. Returns false if the burette is empty.
 export fn Titration.release_drop(edit self) -> Bool {
+  // **Whole drops.**
+  claim result == (old @delivered_microliters() + @burette.drop_size <= @burette.capacity)
+  claim @drops_released() == old @drops_released() + if result { 1 } else { 0 }
+
   drops = @burette.release(1)
   @flask.add(volume_of(drops, @burette.drop_size))
   @narrator.watch(look(@burette, @flask, @curve, @chart), 0)
@@ -102,12 +138,36 @@ export fn Titration.advance(edit self, milliseconds: u32) {
 // Returns the most important thing that hasn't been said, or none. Call it whenever speech is free,
 // and speak the result at once, since it's worded for this moment and won't be returned again.
 export fn Titration.next_observation(edit self) -> Observation? {
+  // **No false end point.**
+  claim if result is some(heard) and heard.kind == :lasting { @will_keep(heard.color) }
+
+  // **Nothing lost.** The oldest change that's waiting comes before anything else, and only once.
+  claim if old @narrator.next_change < @narrator.changes.size {
+    result is some(heard)
+      and heard.kind is :lasting | :overtaken
+      and heard.color == @narrator.changes[old @narrator.next_change]
+      and @narrator.next_change == old @narrator.next_change + 1
+  } else {
+    @narrator.next_change == old @narrator.next_change
+      and if result is some(heard) { heard.kind is not :lasting | :overtaken }
+  }
+
+  claim @narrator.changes == old @narrator.changes
+
+  // The last change of an evenly mixed flask is always said to stay.
+  claim if @flask.is_mixed() and old @narrator.next_change == @narrator.changes.size - 1 {
+    result is some(heard) and heard.kind == :lasting
+  }
+
   @narrator.next(look(@burette, @flask, @curve, @chart))
 }
 
 // Returns true if the observation that's being spoken should be cut short for the next one. It
 // never does for a lasting change.
 export fn Titration.should_interrupt(self, speaking: Kind) -> Bool {
+  // **Nothing lost.**
+  claim if speaking is :lasting | :overtaken { not result }
+
   @narrator.should_interrupt(speaking)
 }
 
@@ -117,7 +177,13 @@ export fn Titration.flask_color(self) -> Str { @chart.color_at(@curve.ph_at(@fla
 export fn Titration.drops_released(self) -> u32 { @burette.drops_released }
 
 // Returns the burette's reading.
-export fn Titration.delivered_microliters(self) -> Microliters { @burette.delivered() }
+export fn Titration.delivered_microliters(self) -> Microliters {
+  // **Whole drops.**
+  claim result == Int(@drops_released()) * @burette.drop_size and result * 1000 == @flask.added
+  claim result <= @burette.capacity
+
+  @burette.delivered()
+}
 
 export fn Titration.pitches(self) -> Pitches {
   Pitches {
@@ -135,7 +201,17 @@ fn Titration.tick(edit self) {
 
 // This is all that the narrator ever learns of the chemistry.
 fn look(burette: Burette, flask: Flask, curve: Curve, chart: Chart) -> Sight {
+  claim if result.will_last {
+    every dose in flask.mixed..=flask.added { chart.color_at(curve.ph_at(dose)) == result.flask }
+  }
+
   ph = curve.ph_at(flask.mixed)
+  prove every dose in flask.mixed..=flask.added {
+    min(ph, curve.ph_at(flask.added)) <= curve.ph_at(dose) <= max(ph, curve.ph_at(flask.added))
+  } by {
+    ph_lies_between(curve, flask.mixed, dose, flask.added)
+  }
+
   Sight {
     flask: chart.color_at(ph),
     patch: chart.color_at(curve.ph_at(flask.patch_dose())),

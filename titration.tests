@@ -1,5 +1,5 @@
 import ./samples {
-  acetic, ammonia, bromothymol_blue, hydrochloric, hydroxide, methyl_orange, palette,
+  acetic, ammonia, bromothymol_blue, fading_pink, hydrochloric, hydroxide, methyl_orange, palette,
   phenolphthalein, phosphoric, thymol_blue,
 }
 
@@ -159,4 +159,20 @@ test "flashes begin as the end point nears, and then linger for longer" {
   expect said_of_drop(495) == "{lingering} 1780 ms: Patch gone, still colorless."
   expect said_of_drop(499) == "{lingering} 2750 ms: Patch gone, still colorless."
   expect said_of_drop(500) == "{lingering} 1540 ms: Now faint pink, and it stays."
+}
+
+test "a color that comes and goes in the whole flask is never called lasting" {
+  var titration = Titration.new(setup_for(acetic(0.1), [fading_pink])), lasting = List<Text>()
+  for _ in 0..600 { _ = titration.release_drop() }
+
+  var has_turned_pink = false
+  for _ in 0..6000 {
+    titration.advance(10)
+    while titration.next_observation() is some(heard) {
+      if heard.kind is :lasting | :overtaken { lasting.push(heard.text()) }
+      if heard == Observation { kind: :turning, color: "pink" } { has_turned_pink = true }
+    }
+  }
+
+  expect has_turned_pink and lasting == ["Now colorless, and it stays."]
 }
