@@ -57,6 +57,8 @@ pub fn Chart.is_one_color(self, from: Ph, to: Ph) -> Bool {
 
 // Each indicator acts as a filter, and passes a share of the light that the others let through.
 fn blend(indicators: [Indicator], ph: F64) -> Rgb {
+  require every indicator in indicators { indicator.colors.size == indicator.pkas.size + 1 }
+
   var red = 255.0, green = 255.0, blue = 255.0
   for indicator in indicators {
     shares = form_shares(indicator.pkas, ph)
@@ -70,6 +72,8 @@ fn blend(indicators: [Indicator], ph: F64) -> Rgb {
 
 // The forms' colors are averaged, so that an indicator is halfway between two of them at its pKa.
 fn light_passed(forms: [Rgb], shares: [F64], channel: fn(Rgb) -> u8) -> F64 {
+  require forms.size == shares.size
+
   var passed = 0.0
   for at, form in forms { passed += shares[at] * F64(channel(form)) / 255.0 }
   passed

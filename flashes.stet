@@ -10,7 +10,7 @@ const flash_ms = 1500
 const faded_ms = 10_000
 
 // The numbers are milliseconds since the phase began.
-type Phase = quiet | young(Int) | lingering | gone(Int)
+type Phase = quiet | young(Size) | lingering | gone(Size)
 
 pub type Flashes { is_showing: Bool = false, phase: Phase = :quiet, news: News? = none }
 

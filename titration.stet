@@ -1,6 +1,9 @@
 // A titration that a blind student can perform by ear. The caller keeps the keyboard, the clock,
 // the speech and the tones.
 
+// A panic would abort the tutor's program.
+must not panic
+
 import ./burette { Burette, DropSize, Microliters, nanoliters_per_microliter }
 import ./chart { BadColors, Chart, Indicator, Swatch }
 import ./chemistry { BadSolution, Ph, Solute, Solution }
@@ -226,6 +229,8 @@ fn Titration.is_at_rest(self) -> Bool {
 }
 
 fn volume_of(drops: u32, drop_size: DropSize) -> Int {
+  require drops <= u32.max_value() / drop_size
+
   Int(drops) * drop_size * nanoliters_per_microliter
 }
 
