@@ -3,10 +3,11 @@
 set -eu
 
 stet build --lib c titration.stet -o dist/c
+gcc -O2 -c dist/c/titration_rt.c -o dist/titration_rt.o
 
 compile() {
-  g++ -std=c++20 -O2 -Wall -Wextra -Werror -isystem dist/c "hosts/cpp/$1.cpp" dist/c/libtitration.a \
-    -pthread -o "dist/$1"
+  g++ -std=c++20 -O2 -Wall -Wextra -Werror -isystem dist/c "hosts/cpp/$1.cpp" \
+    dist/titration_rt.o dist/c/libtitration.a -pthread -o "dist/$1"
 }
 
 compile tests

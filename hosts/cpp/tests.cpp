@@ -96,10 +96,45 @@ static void a_bad_setup_is_explained() {
   EXPECT(refusal_of(setup) == "a drop must have some volume, and fit in the burette");
 }
 
+static void a_name_that_is_not_utf8_is_refused() {
+  Setup setup = vinegar();
+  setup.palette[1].name = "ros\xe9";
+  EXPECT(refusal_of(setup).find("UTF-8") != std::string::npos);
+}
+
+static void the_largest_glassware_empties_in_whole_drops() {
+  for (uint32_t drop : {1u, 1000u, UINT32_MAX}) {
+    Setup setup = vinegar();
+    setup.sample_microliters = setup.burette_microliters = UINT32_MAX;
+    setup.titrant = {strong_base(0.2)};
+    setup.drop_microliters = drop;
+    Titration lab(setup);
+
+    lab.set_flow(UINT32_MAX);
+    lab.advance(UINT32_MAX);
+    EXPECT(lab.drops_released() == UINT32_MAX / drop && lab.delivered_microliters() == UINT32_MAX / drop * drop);
+    EXPECT(lab.next_observation()->text == "Now pink, and it stays.");
+    EXPECT(lab.next_observation()->kind == Kind::burette_empty);
+  }
+}
+
+static void the_slowest_trickle_runs_for_hours_in_one_call() {
+  Titration lab(vinegar());
+  lab.set_flow(1);
+  lab.set_swirl(Swirl::gentle);
+  lab.advance(UINT32_MAX);
+  EXPECT(lab.drops_released() == 1000);
+  EXPECT(lab.next_observation()->text == "Earlier, it was all faint pink.");
+  EXPECT(lab.next_observation()->text == "Now pink, and it stays.");
+}
+
 int main() {
   only_whole_drops_are_delivered();
   the_two_pitches_meet_as_the_flask_is_swirled();
   the_end_point_is_announced_at_its_drop();
   the_end_point_interrupts_a_flash();
   a_bad_setup_is_explained();
+  a_name_that_is_not_utf8_is_refused();
+  the_largest_glassware_empties_in_whole_drops();
+  the_slowest_trickle_runs_for_hours_in_one_call();
 }

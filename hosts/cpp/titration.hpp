@@ -142,7 +142,12 @@ class Titration {
         .palette = lend<titration_SwatchList>(palette),
     };
 
-    auto made = titration_Titration_new(&lent);
+    // Without titration_TRY, a name that isn't UTF-8 would abort the program.
+    titration_TitrationOrBadSetup made{};
+    if (titration_TRY(nullptr, made = titration_Titration_new(&lent)) != titration_RETURNED) {
+      throw std::invalid_argument(std::string("the setup can't be read, so check that its names are UTF-8: ") +
+                                  titration_stopped());
+    }
     if (made.kind == titration_TitrationOrBadSetup_failed) {
       throw std::invalid_argument(take(titration_BadSetup_message(&made.failed)));
     }
