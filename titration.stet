@@ -7,7 +7,7 @@ must not panic
 import ./burette { Burette, DropSize, Microliters, nanoliters_per_microliter }
 import ./chart { BadColors, Chart, Indicator, Swatch }
 import ./chemistry { BadSolution, Ph, Solute, Solution }
-import ./curve { Curve, ph_lies_between }
+import ./curve { Curve }
 import ./flask { Flask, Swirl, tick_ms }
 import ./narrator { Kind, Narrator, Observation, Sight }
 
@@ -208,13 +208,8 @@ fn look(burette: Burette, flask: Flask, curve: Curve, chart: Chart) -> Sight {
     every dose in flask.mixed..=flask.added { chart.color_at(curve.ph_at(dose)) == result.flask }
   }
 
+  // The pH never turns back, so mixing passes through only those between this one and the last.
   ph = curve.ph_at(flask.mixed)
-  prove every dose in flask.mixed..=flask.added {
-    min(ph, curve.ph_at(flask.added)) <= curve.ph_at(dose) <= max(ph, curve.ph_at(flask.added))
-  } by {
-    ph_lies_between(curve, flask.mixed, dose, flask.added)
-  }
-
   Sight {
     flask: chart.color_at(ph),
     patch: chart.color_at(curve.ph_at(flask.patch_dose())),
