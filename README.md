@@ -1,2 +1,91 @@
 # A Titration You Can Hear
-A library for C++ that lets a blind student perform a titration by ear. SPEC.md describes it.
+A library for C++ that lets a blind student perform a titration by ear. Your program keeps the keyboard, the speech and the tones, and supplies the solutions and the indicators' colors. The library drips the titrant, mixes the patch where it lands into the flask, and solves the pH of both. It gives you two pitches, and the most important thing to say whenever speech is free.
+
+## Build it and try it
+    stet release titration.stet --lib c -o dist/c
+    gcc -O2 -c dist/c/titration_rt.c -o dist/titration_rt.o
+    g++ -std=c++20 -O2 -isystem dist/c hosts/cpp/tutor.cpp dist/titration_rt.o dist/c/libtitration.a -pthread -o dist/tutor
+    echo 's f 40. c 5. r 16d 9. d 4. d p 4. r' | dist/tutor
+
+[tutor.cpp](hosts/cpp/tutor.cpp) is a small caller that prints what the student would hear, and lists its keys at the top. That lesson runs in 20 mL and then goes on by drops. It ends like this:
+
+     54.0 s  Flashes pink.
+     55.5 s  Patch lingering, pink.
+     56.7 s  Patch gone, still colorless.
+     58.0 s  [flask 472 Hz, patch 1047 Hz]
+     58.0 s  Flashes pink.
+     59.5 s  Patch lingering, pink.
+     59.7 s  Now faint pink, and it stays. (interrupting)
+     62.0 s  [20.90 mL in 418 drops]
+
+## Call it
+Include [hosts/cpp/titration.hpp](hosts/cpp/titration.hpp), and link as above.
+
+```cpp
+#include <iostream>
+
+#include "titration.hpp"
+
+int main() {
+  using namespace titration;
+  Rgb white{255, 255, 255}, pink{255, 60, 170};
+  Titration lab({
+      .sample = {weak_acid(0.0836, {4.76})},  // moles per liter, and pKas
+      .sample_microliters = 25'000,
+      .titrant = {strong_base(0.1)},
+      .burette_microliters = 50'000,
+      .drop_microliters = 50,
+      .indicators = {{.pkas = {9.4}, .colors = {white, pink}}},
+      .palette = {{"colorless", white}, {"faint pink", {255, 215, 235}}, {"pink", pink}},
+  });
+
+  lab.set_swirl(Swirl::gentle);
+  while (lab.release_drop()) {
+    lab.advance(5000);  // milliseconds
+    while (auto heard = lab.next_observation()) {
+      if (heard->kind != Kind::lasting) continue;
+      std::cout << heard->text << ' ' << lab.delivered_microliters() << " µL\n";
+      return 0;  // Now faint pink, and it stays. 20900 µL
+    }
+  }
+}
+```
+
+A real program does this in each frame, as `run_frame` does in tutor.cpp:
+1. Pass on the student's keys, by `release_drop`, `set_flow` and `set_swirl`.
+2. Call `advance` with the milliseconds that have passed.
+3. If speech is free, or `should_interrupt` is true of the kind that's being spoken, speak `next_observation` at once. Don't keep a queue of your own, since each is worded for its moment.
+4. Play `pitches`, which are in hertz. pH 7 is 440, and four units of pH are an octave.
+
+`flask_color` and `delivered_microliters` answer the student's questions at any time.
+
+Give each indicator's colors as the flask would look against white paper. The flask is called by the name of the nearest color in the palette, so list the shades in between too, such as green for an indicator that goes from yellow to blue.
+
+These are the observations, most important first. For another language, build your own words from `kind` and `color`.
+
+| Kind | Text | If speech is busy |
+|-|-|-|
+| lasting | Now pink, and it stays. | It waits, and becomes `overtaken` if more drops undo it |
+| overtaken | Earlier, it was all green. | It waits |
+| turning | Turning green. | Newer news of the whole flask replaces it |
+| burette_empty | The burette is empty. | It waits |
+| flash | Flashes pink. | It's dropped after 1.5 s, or for newer news |
+| lingering | Patch lingering, pink. | Newer news replaces it |
+| faded | Patch gone, still colorless. | It's dropped after 10 s, or for newer news |
+
+The solutions are ideal and at 25 °C, with no carbon dioxide from the air. Indicators don't affect the pH, or pale as they're diluted. The mixing times are plausible, and weren't measured.
+
+## What's proved
+- The burette's reading is exactly the drops released times the size of a drop, and is never more than it held. The flask has exactly that much titrant.
+- A change is queued as lasting, or said to stay, only if the flask has that color and would keep it at every stage until it's evenly mixed.
+- Once the flask is evenly mixed, its color is the last one that was queued, or the one it began with if none was.
+- A lasting change leaves the queue only by being returned. They're returned once each, oldest first and before anything else, and you're never told to interrupt one.
+- No call panics. The C interface still stops a call that's given an invalid enum or text that isn't UTF-8. The C++ constructor throws if that happens, and any other call aborts.
+
+These take the pH curve and the chart of colors as given.
+
+## What's only tested
+- The pH, against textbook values, and the colors, against indicators' published ranges.
+- When drops fall from an open tap, the pitches, the wording, the timing of flashes, and that the frame rate changes nothing.
+- That observations don't reveal the concentration. The module that words them is given only the names of colors, whether the flask's will last and whether the burette is empty. Tests check that they hold no numbers, and that two concentrations that look alike sound alike.
+- The C++ wrapper and the caller, by test/hosts.sh.
