@@ -1,4 +1,5 @@
 // Tests the library as a C++ program sees it.
+#include <cmath>
 #include <cstdio>
 #include <cstdlib>
 
@@ -36,6 +37,24 @@ static std::string refusal_of(const Setup &setup) {
   }
   return "";
 }
+
+static void release_drops(Titration &lab, int count) {
+  for (int drop = 0; drop < count; drop++) EXPECT(lab.release_drop());
+}
+
+static bool says(Titration &lab, Kind kind, const std::string &color, const std::string &text) {
+  auto heard = lab.next_observation();
+  return heard && heard->kind == kind && heard->color == color && heard->text == text;
+}
+
+static std::vector<Kind> kinds_interrupted(const Titration &lab) {
+  std::vector kinds{Kind::lasting, Kind::overtaken, Kind::turning, Kind::burette_empty,
+                    Kind::flash,   Kind::lingering, Kind::faded};
+  std::erase_if(kinds, [&](Kind kind) { return !lab.should_interrupt(kind); });
+  return kinds;
+}
+
+static bool sounds_like_ph(double hertz, double ph) { return std::abs(7 + 4 * std::log2(hertz / 440) - ph) < 1e-9; }
 
 static void only_whole_drops_are_delivered() {
   Titration lab(vinegar());
@@ -78,12 +97,87 @@ static void the_end_point_is_announced_at_its_drop() {
 
 static void the_end_point_interrupts_a_flash() {
   Titration lab(vinegar());
-  for (int drop = 0; drop < 510; drop++) lab.release_drop();
+  release_drops(lab, 510);
   EXPECT(lab.next_observation()->kind == Kind::flash && !lab.should_interrupt(Kind::flash));
 
   lab.advance(60'000);
   EXPECT(lab.should_interrupt(Kind::flash) && !lab.should_interrupt(Kind::lasting));
   EXPECT(lab.next_observation()->text == "Now pink, and it stays.");
+}
+
+static void each_kind_comes_with_its_own_color_and_words() {
+  Titration lab(vinegar());
+  release_drops(lab, 499);
+  EXPECT(says(lab, Kind::flash, "faint pink", "Flashes faint pink."));  // The fifth drop neutralized the patch.
+  lab.advance(1500);
+  EXPECT(kinds_interrupted(lab).empty());
+  EXPECT(says(lab, Kind::lingering, "pink", "Patch lingering, pink."));
+  lab.set_swirl(Swirl::gentle);
+  lab.advance(10'000);
+  EXPECT(says(lab, Kind::faded, "colorless", "Patch gone, still colorless."));
+
+  release_drops(lab, 1);
+  lab.advance(10'000);
+  EXPECT(kinds_interrupted(lab) == std::vector({Kind::turning, Kind::flash, Kind::lingering, Kind::faded}));
+
+  release_drops(lab, 500);
+  EXPECT(!lab.release_drop() && lab.flask_color() == "faint pink");
+  EXPECT(says(lab, Kind::overtaken, "faint pink", "Earlier, it was all faint pink."));
+  EXPECT(says(lab, Kind::burette_empty, "faint pink", "The burette is empty."));
+  lab.advance(10'000);
+  EXPECT(says(lab, Kind::lasting, "pink", "Now pink, and it stays."));
+
+  Titration overshot(vinegar());
+  release_drops(overshot, 501);
+  for (int ms = 0; ms < 100'000 && overshot.flask_color() == "colorless"; ms += 10) overshot.advance(10);
+  EXPECT(kinds_interrupted(overshot) == std::vector({Kind::flash, Kind::lingering, Kind::faded}));
+  EXPECT(says(overshot, Kind::turning, "faint pink", "Turning faint pink."));
+}
+
+// The burette holds twice what the sample needs, so the color comes when half of it has spread.
+static int ms_to_spread_half(Swirl swirl) {
+  Titration lab(vinegar());
+  lab.set_swirl(swirl);
+  release_drops(lab, 1000);
+  int ms = 0;
+  for (; ms < 60'000 && lab.flask_color() == "colorless"; ms++) lab.advance(1);
+  return ms;
+}
+
+// These are ln 2 of the mixing times in NOTES.md, in whole steps of 10 ms.
+static void each_swirl_mixes_at_its_own_speed() {
+  EXPECT(ms_to_spread_half(Swirl::still) == 6930);
+  EXPECT(ms_to_spread_half(Swirl::gentle) == 420);
+  EXPECT(ms_to_spread_half(Swirl::vigorous) == 210);
+}
+
+static void each_kind_of_solute_has_its_textbook_ph() {
+  std::vector<std::pair<std::vector<Solute>, double>> samples{
+      {{}, 7.0},
+      {{strong_acid(0.1)}, 1.0},
+      {{strong_base(0.1)}, 13.0},
+      {{weak_acid(0.1, {4.76})}, 2.9},
+      {{weak_base(0.1, {9.25})}, 11.1},
+      {{weak_acid(0.1, {2.15, 7.2, 12.35}), strong_base(0.15)}, 7.2},
+      {{weak_base(0.1, {6.35, 10.33}), strong_acid(0.05)}, 10.3},
+  };
+  for (const auto &[sample, ph] : samples) {
+    Setup setup = vinegar();
+    setup.sample = sample;
+    EXPECT(sounds_like_ph(Titration(setup).pitches().flask, ph));
+  }
+}
+
+// The setup is gone before the color is read, so the library has to have kept its own copy.
+static void every_indicator_colors_the_flask() {
+  Titration lab([] {
+    Rgb white{255, 255, 255}, yellow{255, 255, 0}, cyan{0, 255, 255}, green{0, 255, 0};
+    Setup setup = vinegar();
+    setup.indicators = {{.pkas = {7.0}, .colors = {yellow, white}}, {.pkas = {0.0, 7.0}, .colors = {white, cyan, white}}};
+    setup.palette = {{"farblos", white}, {"gelb", yellow}, {"türkis", cyan}, {"grün", green}};
+    return setup;
+  }());
+  EXPECT(lab.flask_color() == "grün");
 }
 
 static void a_bad_setup_is_explained() {
@@ -133,6 +227,10 @@ int main() {
   the_two_pitches_meet_as_the_flask_is_swirled();
   the_end_point_is_announced_at_its_drop();
   the_end_point_interrupts_a_flash();
+  each_kind_comes_with_its_own_color_and_words();
+  each_swirl_mixes_at_its_own_speed();
+  each_kind_of_solute_has_its_textbook_ph();
+  every_indicator_colors_the_flask();
   a_bad_setup_is_explained();
   a_name_that_is_not_utf8_is_refused();
   the_largest_glassware_empties_in_whole_drops();
