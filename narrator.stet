@@ -56,7 +56,7 @@ pub type Narrator {
   pub readonly next_change: Size = 1,
 
   // The color that the body of the flask is passing through, if it has left the last of `changes`.
-  turning: Text? = none,
+  pub readonly turning: Text? = none,
   is_turning_told: Bool = false,
   is_empty_told: Bool = false,
   flashes: Flashes = Flashes.new(),

@@ -69,6 +69,33 @@ pub type Titration {
         and @will_keep(@flask_color()))
   }
 
+  // **Queued once.** A change is queued at the first moment that the flask's color is settled, if
+  // it has changed since it was last settled, and at no other moment.
+  claim every method except [advance] {
+    if old @narrator.turning is none and @flask_color() == old @flask_color() {
+      @narrator.changes == old @narrator.changes and @narrator.turning is none
+    } else if @is_settled() {
+      @narrator.changes == old @narrator.changes + [@flask_color()] and @narrator.turning is none
+    } else {
+      @narrator.changes == old @narrator.changes and @narrator.turning is not none
+    }
+  }
+
+  // The student can't hear of an end point again without adding a drop.
+  claim every method {
+    if (old self).is_settled() and @flask.added == old @flask.added {
+      @is_settled() and @narrator.changes == old @narrator.changes
+    }
+  }
+
+  // **Nothing lost.** Mixed or not, the flask has the color that was queued last, unless it's on
+  // its way to another.
+  claim if @narrator.turning is some(color) {
+    color == @flask_color() and not @is_settled()
+  } else {
+    @narrator.lasting_color() == @flask_color()
+  }
+
   // Mixing only moves toward an even flask, and the chemistry stays as it was.
   claim every method {
     @flask.mixed >= old @flask.mixed and @curve == old @curve and @chart == old @chart
@@ -87,6 +114,13 @@ spec fn Titration.will_keep(self, color: Str) -> Bool {
   every dose in @flask.mixed..=@flask.added { @chart.color_at(@curve.ph_at(dose)) == color }
 }
 
+// Returns true if no other color lies between the flask's pH and the one that mixing will end at.
+spec fn Titration.is_settled(self) -> Bool {
+  now = @curve.ph_at(@flask.mixed)
+  end = @curve.ph_at(@flask.added)
+  every ph in min(now, end)..=max(now, end) { @chart.color_at(ph) == @flask_color() }
+}
+
 // Begins with the tap closed and the flask still.
 export fn Titration.new(setup: Setup) -> Titration fails BadSetup {
   claim if succeeds {
@@ -94,6 +128,9 @@ export fn Titration.new(setup: Setup) -> Titration fails BadSetup {
       and result.burette.drop_size == setup.drop_microliters
       and result.burette.capacity == setup.burette_microliters
   }
+
+  // **Queued once.** The color that the flask begins with isn't a change.
+  claim if succeeds { result.narrator.changes.size == 1 }
 
   sample = Solution.new(setup.sample) catch problem { fail BadSetup.bad_sample(problem) }
   titrant = Solution.new(setup.titrant) catch problem { fail BadSetup.bad_titrant(problem) }
@@ -157,8 +194,9 @@ export fn Titration.next_observation(edit self) -> Observation? {
 
   claim @narrator.changes == old @narrator.changes
 
-  // The last change of an evenly mixed flask is always said to stay.
-  claim if @flask.is_mixed() and old @narrator.next_change == @narrator.changes.size - 1 {
+  // The last change is always said to stay if it will, as it must in an evenly mixed flask.
+  claim if (@is_settled() or @flask.is_mixed())
+      and old @narrator.next_change == @narrator.changes.size - 1 {
     result is some(heard) and heard.kind == :lasting
   }
 

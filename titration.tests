@@ -133,6 +133,23 @@ test "every lasting change waits for speech that has stalled" {
     == "Earlier, it was all orange. Earlier, it was all yellow. Now blue, and it stays."
 }
 
+test "each lasting change is told once while drops keep the flask from mixing evenly" {
+  var titration = Titration.new(setup_for(acetic(0.1), [methyl_orange])), lasting = List<Text>()
+  titration.set_swirl(:gentle)
+  titration.set_flow(50)
+  for _ in 0..10_000 {
+    titration.advance(10)
+    while titration.next_observation() is some(heard) {
+      if heard.kind is :lasting | :overtaken {
+        expect not titration.flask.is_mixed()
+        lasting.push(heard.text())
+      }
+    }
+  }
+
+  expect lasting == ["Now orange, and it stays.", "Now yellow, and it stays."]
+}
+
 // Returns all that's said about one drop of a gently swirled titration, by speech that's never
 // busy.
 fn said_of_drop(drop: Int) -> Text {
