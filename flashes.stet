@@ -12,7 +12,16 @@ const faded_ms = 10_000
 // The numbers are milliseconds since the phase began.
 type Phase = quiet | young(Size) | lingering | gone(Size)
 
-pub type Flashes { is_showing: Bool = false, phase: Phase = :quiet, news: News? = none }
+pub type Flashes {
+  pub readonly is_showing: Bool = false,
+  phase: Phase = :quiet,
+  news: News? = none,
+}
+  // News of how a patch ended up is kept only while it's true.
+  claim if @news is some(:lingering) { @phase is :lingering }
+  claim if @news is some(:faded) { @phase is :gone(_) }
+  claim if @phase is :lingering { @is_showing }
+  claim if @phase is :gone(_) { not @is_showing }
 
 pub fn Flashes.new() -> Flashes { Flashes {} }
 

@@ -58,8 +58,8 @@ pub type Narrator {
   // The color that the body of the flask is passing through, if it has left the last of `changes`.
   pub readonly turning: Text? = none,
   is_turning_told: Bool = false,
-  is_empty_told: Bool = false,
-  flashes: Flashes = Flashes.new(),
+  pub readonly is_empty_told: Bool = false,
+  pub readonly flashes: Flashes = Flashes.new(),
 } where 1 <= next_change <= changes.size
 
 pub fn Narrator.new(color: Str) -> Narrator { Narrator { changes: [color] } }

@@ -84,6 +84,13 @@ test "an empty burette is told once, after the flask's news and before a flash" 
   expect narrator.describe([empty]) == ""
 }
 
+test "an empty burette comes with the color of the flask's body" {
+  var narrator = Narrator.new("yellow")
+  sight = Sight { ..patched(passing("yellow"), "blue"), is_burette_empty: true }
+  narrator.watch(sight, 10)
+  expect narrator.next(sight) == Observation { kind: :burette_empty, color: "yellow" }
+}
+
 fn kinds_interrupted_by(sight: Sight) -> List<Kind> {
   var narrator = Narrator.new("yellow")
   narrator.watch(sight, 10)

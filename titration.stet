@@ -96,6 +96,9 @@ pub type Titration {
     @narrator.lasting_color() == @flask_color()
   }
 
+  // The narrator has seen the patch as it is now.
+  claim @narrator.flashes.is_showing == (@patch_color() != @flask_color())
+
   // Mixing only moves toward an even flask, and the chemistry stays as it was.
   claim every method {
     @flask.mixed >= old @flask.mixed and @curve == old @curve and @chart == old @chart
@@ -107,6 +110,7 @@ pub type Titration {
   claim every method { @narrator.changes.starts_with(old @narrator.changes) }
   claim every method except [next_observation] {
     @narrator.next_change == old @narrator.next_change
+      and @narrator.is_empty_told == old @narrator.is_empty_told
   }
 
 // Returns true if the flask has this color now, and at every stage until it's evenly mixed.
@@ -119,6 +123,12 @@ spec fn Titration.is_settled(self) -> Bool {
   now = @curve.ph_at(@flask.mixed)
   end = @curve.ph_at(@flask.added)
   every ph in min(now, end)..=max(now, end) { @chart.color_at(ph) == @flask_color() }
+}
+
+spec fn Titration.patch_color(self) -> Str { @chart.color_at(@curve.ph_at(@flask.patch_dose())) }
+
+spec fn Titration.is_burette_empty(self) -> Bool {
+  (@burette.drops_released + 1) * @burette.drop_size > @burette.capacity
 }
 
 // Begins with the tap closed and the flask still.
@@ -199,6 +209,24 @@ export fn Titration.next_observation(edit self) -> Observation? {
       and old @narrator.next_change == @narrator.changes.size - 1 {
     result is some(heard) and heard.kind == :lasting
   }
+
+  // **True to life.** What's said of the present is what there is to see.
+  claim if result is some(heard) {
+    match heard.kind {
+      :lasting => heard.color == @flask_color() and @is_settled()
+      :turning => heard.color == @flask_color() and not @is_settled()
+      :burette_empty => heard.color == @flask_color() and @is_burette_empty()
+      :lingering => heard.color == @patch_color() and heard.color != @flask_color()
+      :faded => heard.color == @patch_color() and heard.color == @flask_color()
+      :overtaken | :flash => true  // These are about the past.
+    }
+  }
+
+  // An empty burette is told once, before speech falls silent.
+  spec tells_empty = result is some(heard) and heard.kind == :burette_empty
+  claim @narrator.is_empty_told == (old @narrator.is_empty_told or tells_empty)
+  claim if old @narrator.is_empty_told { not tells_empty }
+  claim if result is none and @is_burette_empty() { @narrator.is_empty_told }
 
   @narrator.next(look(@burette, @flask, @curve, @chart))
 }
