@@ -47,6 +47,8 @@ pub fn Burette.release(edit self, wanted: Size) -> u32 {
 pub fn Burette.run(edit self, milliseconds: u16) -> u32 {
   claim @drops_released == old @drops_released + result
 
+  if not @is_flowing() { return 0 }
+
   // A microliter a second is a nanoliter a millisecond.
   at_tip = @hanging + Int(@microliters_per_second) * milliseconds
   drop = Int(@drop_size) * nanoliters_per_microliter

@@ -13,7 +13,10 @@ import ./titration { Setup, Titration }
 type Flask = vinegar | phosphoric | ammonia | fading
 type Tap = Int where 0 <= it <= 200
 type Tenths = Int where 0 <= it <= 30
-type Step = drop | flow(Tap) | swirl(Swirl) | wait(Tenths) | listen
+
+// A blink is a few milliseconds, which makes the next step fall between two ticks.
+type Blink = u32 where 1 <= it <= 19
+type Step = drop | flow(Tap) | swirl(Swirl) | wait(Tenths) | blink(Blink) | listen
 
 // The sample takes only about ten drops, so that a short lesson reaches every color.
 fn small_setup(sample: Solute, titrant: Solute, indicators: [Indicator]) -> Setup {
@@ -51,6 +54,7 @@ fn perform(edit titration: Titration, step: Step, frame_ms: u32 = 10_000) -> Obs
         left -= frame
       }
     }
+    :blink(ms) => titration.advance(ms)
     :listen => return titration.next_observation()
   }
 
@@ -114,12 +118,18 @@ test "slow speech tells the same lasting changes as instant speech" (
 
 test "the reading is the whole drops that were asked for or had time to form" (steps: List<Step>) {
   var titration = Titration.new(Flask.vinegar.setup()), single_drops = 0, rate = 0, nanoliters = 0
+  var blinked_ms = 0
   for step in steps {
     _ = perform(edit titration, step)
     match step {
       :drop => single_drops += 1
       :flow(next_rate) => rate = next_rate
       :wait(tenths) => nanoliters += rate * tenths * 100
+      :blink(ms) => {
+        // The tap runs only in whole steps of 10 ms.
+        nanoliters += rate * ((blinked_ms % 10 + ms) / 10 * 10)
+        blinked_ms += ms
+      }
       :swirl(_) | :listen => {}
     }
 

@@ -4,6 +4,8 @@
 // A panic would abort the tutor's program.
 must not panic
 
+part timing
+
 import ./burette { Burette, DropSize, Microliters, nanoliters_per_microliter }
 import ./chart { BadColors, Chart, Indicator, Swatch }
 import ./chemistry { BadSolution, Ph, Solute, Solution }
@@ -96,6 +98,9 @@ pub type Titration {
     @narrator.lasting_color() == @flask_color()
   }
 
+  // **Any frame rate.** A key that's pressed between two ticks costs no time.
+  claim every method except [advance] { @spare_ms == old @spare_ms }
+
   // The narrator has seen the patch as it is now.
   claim @narrator.flashes.is_showing == (@patch_color() != @flask_color())
 
@@ -173,14 +178,28 @@ export fn Titration.set_flow(edit self, microliters_per_second: u32) {
   @burette.set_flow(microliters_per_second)
 }
 
-export fn Titration.set_swirl(edit self, swirl: Swirl) { @swirl = swirl }
+export fn Titration.set_swirl(edit self, swirl: Swirl) {
+  claim self == Titration { ..old self, swirl }
+
+  @swirl = swirl
+}
 
 // Lets time pass. The outcome is the same however the time is divided among calls.
 export fn Titration.advance(edit self, milliseconds: u32) {
+  // **Any frame rate.** Every tick that's due has its effect, and no millisecond is lost.
+  claim @on_the_tick() == after_ticks((old self).on_the_tick(), (old @spare_ms + milliseconds) / 10)
+  claim @spare_ms == (old @spare_ms + milliseconds) % 10
+
   due = Int(@spare_ms) + milliseconds
   @spare_ms = u32(due % tick_ms)
-  for _ in 0..due / tick_ms {
-    if @is_at_rest() { break }
+  for done in 0..due / tick_ms {
+    invariant @on_the_tick() == after_ticks((old self).on_the_tick(), done)
+
+    if @is_at_rest() {
+      proof rest_goes_on((old self).on_the_tick(), self, done, due / tick_ms)
+      break
+    }
+
     @tick()
   }
 }

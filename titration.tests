@@ -178,6 +178,32 @@ test "flashes begin as the end point nears, and then linger for longer" {
   expect said_of_drop(500) == "{lingering} 1540 ms: Now faint pink, and it stays."
 }
 
+test "news goes stale on time in a flask that has finished mixing" {
+  var titration = Titration.new(setup_for(acetic(0.1)))
+  titration.add_and_mix(498)
+  titration.set_swirl(:gentle)
+  expect titration.release_drop()
+
+  // The patch goes after 2750 ms, and that's news for ten seconds.
+  titration.advance(12_749)
+  var later = copy titration
+  later.advance(1)
+  expect titration.flask.is_mixed() and titration.all_said() == "Patch gone, still colorless."
+  expect later.all_said() == ""
+}
+
+test "a program that repeats its settings in every short frame loses no time" {
+  var titration = Titration.new(setup_for(acetic(0.1)))
+  for _ in 0..1000 {
+    titration.set_swirl(:gentle)
+    titration.set_flow(50)
+    titration.advance(7)
+    _ = titration.next_observation()
+  }
+
+  expect titration.drops_released() == 7
+}
+
 test "a color that comes and goes in the whole flask is never called lasting" {
   var titration = Titration.new(setup_for(acetic(0.1), [fading_pink])), lasting = List<Text>()
   for _ in 0..600 { _ = titration.release_drop() }
