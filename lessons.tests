@@ -169,6 +169,17 @@ test "concentrations that look alike sound alike" {
   expect words_for(strong).has("Now pink, and it stays.")
 }
 
+test "samples and titrants sound alike over the whole range of strengths" {
+  usual = small_setup(hydrochloric(0.0105), hydroxide(0.1), [phenolphthalein])
+  factor: u32 = each(10, 100, 1000)
+  sample = hydrochloric(0.0105 * F64(factor))
+  smaller = Setup { ..usual, sample: [sample], sample_microliters: 5000 / factor }
+  both_stronger = Setup { ..usual, sample: [sample], titrant: [hydroxide(0.1 * F64(factor))] }
+  said = words_for(usual)
+  expect words_for(smaller) == said and words_for(both_stronger) == said
+  expect said.has("Flashes pink.") and said.has("The burette is empty.")
+}
+
 test "nothing that's said has a number in it" (flask: Flask, steps: List<Step>) {
   var titration = Titration.new(flask.setup())
   for step in steps {

@@ -4,7 +4,7 @@
 // A panic would abort the tutor's program.
 must not panic
 
-part timing
+part secrecy, timing
 
 import ./burette { Burette, DropSize, Microliters, nanoliters_per_microliter }
 import ./chart { BadColors, Chart, Indicator, Swatch }
@@ -260,7 +260,12 @@ export fn Titration.should_interrupt(self, speaking: Kind) -> Bool {
 }
 
 // Returns the color that the body of the flask has now, whether or not it will last.
-export fn Titration.flask_color(self) -> Str { @chart.color_at(@curve.ph_at(@flask.mixed)) }
+export fn Titration.flask_color(self) -> Str {
+  // The other claims take this as what there is to see, so a hint mustn't be added to it.
+  claim result == @chart.color_at(@curve.ph_at(@flask.mixed))
+
+  @chart.color_at(@curve.ph_at(@flask.mixed))
+}
 
 export fn Titration.drops_released(self) -> u32 { @burette.drops_released }
 
