@@ -52,6 +52,18 @@ test "a return to the first color is a change too" {
   expect narrator.describe([settled("colorless")]) == "Now colorless, and it stays."
 }
 
+test "a color that came twice is said to stay only the second time" {
+  var narrator = Narrator.new("red")
+  expect narrator.describe([settled("orange"), settled("yellow"), settled("orange")])
+    == "Earlier, it was all orange. Earlier, it was all yellow. Now orange, and it stays."
+}
+
+test "a change is told once, though a patch is still showing" {
+  var narrator = Narrator.new("red")
+  flash = patched(settled("yellow"), "blue")
+  expect narrator.describe([passing("orange"), flash, flash]) == "Now yellow, and it stays."
+}
+
 test "a patch flashes, lingers and fades, and is never said to stay" {
   var narrator = Narrator.new("colorless")
   strong = patched(settled("colorless"), "pink")
@@ -65,6 +77,12 @@ test "a patch that takes over the flask isn't said to have gone" {
   var narrator = Narrator.new("colorless")
   flash = patched(passing("colorless"), "pink")
   expect narrator.describe([flash, flash, flash, settled("pink")]) == "Now pink, and it stays."
+}
+
+test "no more is said of a patch once the flask starts turning" {
+  var narrator = Narrator.new("yellow")
+  expect narrator.describe([patched(passing("yellow"), "blue"), patched(passing("green"), "blue")])
+    == "Turning green."
 }
 
 test "news of the whole flask comes before a later flash" {
@@ -101,4 +119,10 @@ test "news of the whole flask interrupts only what's less important" {
   expect kinds_interrupted_by(settled("blue")) == [:turning, :flash, :lingering, :faded]
   expect kinds_interrupted_by(passing("green")) == [:flash, :lingering, :faded]
   expect kinds_interrupted_by(patched(settled("yellow"), "blue")).is_empty()
+}
+
+test "news that has been told interrupts nothing" {
+  var narrator = Narrator.new("yellow")
+  expect narrator.describe([each(settled("blue"), passing("green"))]) != ""
+  expect not narrator.should_interrupt(each(Kind.all))
 }

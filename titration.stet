@@ -208,7 +208,9 @@ export fn Titration.advance(edit self, milliseconds: u32) {
 // and speak the result at once, since it's worded for this moment and won't be returned again.
 export fn Titration.next_observation(edit self) -> Observation? {
   // **No false end point.**
-  claim if result is some(heard) and heard.kind == :lasting { @will_keep(heard.color) }
+  claim if result is some(heard) and heard.kind == :lasting {
+    @will_keep(heard.color) and @narrator.next_change == @narrator.changes.size
+  }
 
   // **Nothing lost.** The oldest change that's waiting comes before anything else, and only once.
   claim if old @narrator.next_change < @narrator.changes.size {
@@ -254,7 +256,12 @@ export fn Titration.next_observation(edit self) -> Observation? {
 // never does for a lasting change.
 export fn Titration.should_interrupt(self, speaking: Kind) -> Bool {
   // **Nothing lost.**
-  claim if speaking is :lasting | :overtaken { not result }
+  claim if speaking is :lasting | :overtaken | :burette_empty { not result }
+
+  // A lasting change never waits for news of a passing color to finish.
+  claim if speaking is :turning | :flash | :lingering | :faded {
+    result or @narrator.next_change == @narrator.changes.size
+  }
 
   @narrator.should_interrupt(speaking)
 }

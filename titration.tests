@@ -192,6 +192,17 @@ test "news goes stale on time in a flask that has finished mixing" {
   expect later.all_said() == ""
 }
 
+test "releasing a drop takes no time" {
+  var titration = Titration.new(setup_for(acetic(0.1)))
+  titration.add_and_mix(450)
+  for _ in 0..40 { expect titration.release_drop() }
+  titration.advance(1499)
+  expect titration.all_said() == "Flashes pink."
+
+  titration.advance(1)
+  expect titration.all_said() == "Patch lingering, pink."
+}
+
 test "a program that repeats its settings in every short frame loses no time" {
   var titration = Titration.new(setup_for(acetic(0.1)))
   for _ in 0..1000 {
