@@ -48,3 +48,15 @@ test "colors that can't be described are refused" {
   expect Chart.new([phenolphthalein], []) fails :no_swatches
   expect Chart.new([phenolphthalein], [Swatch { name: " ", color: white }]) fails :unnamed_swatch
 }
+
+test "one bad indicator or swatch among good ones is refused" {
+  unsorted = Indicator { ..thymol_blue, pkas: [8.9, 1.7] }
+  extra_color = Indicator { ..thymol_blue, pkas: [8.9] }
+  expect Chart.new([phenolphthalein, unsorted], palette) fails :bad_indicator_pkas
+  expect Chart.new([phenolphthalein, extra_color], palette) fails :wrong_color_count
+  expect Chart.new([], palette + [Swatch { name: "", color: white }]) fails :unnamed_swatch
+}
+
+test "the first of two equal swatches names the color" {
+  expect bands([], palette + [Swatch { name: "clear", color: white }]) == "colorless"
+}

@@ -33,7 +33,7 @@ test "an impossible molarity is refused" {
 }
 
 test "missing, unsorted and impossible pKas are refused" {
-  lists: List<List<F64>> = [[], [7.2, 2.15], [F64.nan()], [101.0], [-101.0]]
+  lists: List<List<F64>> = [[], [7.2, 2.15], [F64.nan()], [101.0], [-101.0], [100.01], [-100.01]]
   for pkas in lists {
     expect Solution.new([Solute { substance: :weak_acid(pkas), molarity: 0.1 }]) fails :bad_pkas
     expect Solution.new([Solute { substance: :weak_base(pkas), molarity: 0.1 }]) fails :bad_pkas

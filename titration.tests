@@ -68,6 +68,16 @@ test "the opening pitch doesn't tell nearby concentrations apart" {
   expect pitches.flask == pitch_of(100)
 }
 
+test "the pitch rises once for each tenth of pH, and tells nothing finer" {
+  for ph in -199..=1600 {
+    if ph.floor_mod(10) == 5 {
+      expect pitch_of(ph) > pitch_of(ph - 1)
+    } else {
+      expect pitch_of(ph) == pitch_of(ph - 1)
+    }
+  }
+}
+
 test "an open tap runs until the burette is empty" {
   var titration = Titration.new(setup_for(acetic(0.1)))
   titration.set_flow(100)
@@ -89,6 +99,14 @@ test "a setup that can't be titrated is refused" {
   expect Titration.new(Setup { ..good, sample_microliters: 0 }) fails :empty_flask
   expect Titration.new(Setup { ..good, drop_microliters: 0 }) fails :bad_drop_size
   expect Titration.new(Setup { ..good, drop_microliters: 50_001 }) fails :bad_drop_size
+}
+
+test "a refusal says which part of the setup is wrong" {
+  expect BadSetup.bad_sample(:bad_molarity).message() == "the sample has an impossible molarity"
+  expect BadSetup.bad_titrant(:off_the_ph_scale).message()
+    == "the titrant is too strong to have a pH"
+  expect BadSetup.bad_colors(:no_swatches).message() == "the palette is empty"
+  expect BadSetup.empty_flask.message() == "the flask has no sample in it"
 }
 
 test "the color changes at the drop that neutralizes the sample" {

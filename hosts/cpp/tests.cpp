@@ -95,6 +95,19 @@ static void the_end_point_is_announced_at_its_drop() {
   EXPECT(!lab.next_observation());
 }
 
+static void the_glassware_has_the_sizes_that_were_asked_for() {
+  Setup setup = vinegar();
+  setup.sample_microliters = 1000;
+  setup.burette_microliters = 3010;
+  setup.drop_microliters = 30;
+  Titration lab(setup);
+  while (lab.flask_color() == "colorless" && lab.release_drop()) lab.advance(600'000);
+  EXPECT(lab.drops_released() == 34 && lab.delivered_microliters() == 1020);
+
+  release_drops(lab, 66);
+  EXPECT(!lab.release_drop() && lab.delivered_microliters() == 3000);
+}
+
 static void the_end_point_interrupts_a_flash() {
   Titration lab(vinegar());
   release_drops(lab, 510);
@@ -226,6 +239,7 @@ int main() {
   only_whole_drops_are_delivered();
   the_two_pitches_meet_as_the_flask_is_swirled();
   the_end_point_is_announced_at_its_drop();
+  the_glassware_has_the_sizes_that_were_asked_for();
   the_end_point_interrupts_a_flash();
   each_kind_comes_with_its_own_color_and_words();
   each_swirl_mixes_at_its_own_speed();
