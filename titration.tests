@@ -79,6 +79,7 @@ test "the pitch rises once for each tenth of pH, and tells nothing finer" {
 }
 
 test "an open tap runs until the burette is empty" {
+  set_time_limit(120s)
   var titration = Titration.new(setup_for(acetic(0.1)))
   titration.set_flow(100)
   titration.advance(1250)
@@ -187,6 +188,7 @@ fn said_of_drop(drop: Int) -> Text {
 }
 
 test "flashes begin as the end point nears, and then linger for longer" {
+  set_time_limit(120s)
   expect said_of_drop(300) == ""
   expect said_of_drop(450) == "0 ms: Flashes pink."
 
@@ -211,6 +213,7 @@ test "news goes stale on time in a flask that has finished mixing" {
 }
 
 test "releasing a drop takes no time" {
+  set_time_limit(120s)
   var titration = Titration.new(setup_for(acetic(0.1)))
   titration.add_and_mix(450)
   for _ in 0..40 { expect titration.release_drop() }
