@@ -17,6 +17,7 @@
 - Time moves in steps of 10 ms, and a remainder is kept for the next call.
 - A drop that's forming stays at the tip while the tap is closed, and `release_drop` doesn't disturb it. Less than a drop is left in the burette for good, and it can't be refilled.
 - A color that more drops overtake before it has spread through the flask never counts as lasting.
+- If two colors in the palette are equally near, the first one names the flask.
 - The color that the flask begins with isn't announced.
 - A drop that lands in a patch that's still colored doesn't make a new flash. Once the body of the flask changes color, no more is said of that patch.
 - Observations never quote the burette's reading, so a student who overshoots has to live with it, as at a bench.

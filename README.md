@@ -78,14 +78,21 @@ The solutions are ideal and at 25 °C, with no carbon dioxide from the air. Indi
 ## What's proved
 - The burette's reading is exactly the drops released times the size of a drop, and is never more than it held. The flask has exactly that much titrant.
 - A change is queued as lasting, or said to stay, only if the flask has that color and would keep it at every stage until it's evenly mixed.
-- Once the flask is evenly mixed, its color is the last one that was queued, or the one it began with if none was.
-- A lasting change leaves the queue only by being returned. They're returned once each, oldest first and before anything else, and you're never told to interrupt one.
-- No call panics. The C interface still stops a call that's given an invalid enum or text that isn't UTF-8. The C++ constructor throws if that happens, and any other call aborts.
+- When the flask has changed color, that's queued as soon as mixing has no other color to pass through, even while drops are falling. Nothing more is queued until the color has changed again. The flask is looked at every 10 ms and after each `release_drop`, so a color that comes and goes in between isn't seen.
+- A lasting change leaves the queue only by being returned. They're returned once each, oldest first and before anything else. You're never told to interrupt one, and always told to interrupt news of a passing color for one.
+- `lasting`, `turning`, `burette_empty` and `faded` come with the color that the flask's body has now, and `lingering` with the patch's. A patch is said to linger only while it shows, and to have gone only when it has. An empty burette is told once, only if it's empty, and before `next_observation` runs out of things to say.
+- Observations tell no more about the solutions than the flask shows ([secrecy.stet](secrecy.stet)). Give the same lesson with another sample, amount of sample or titrant. Every observation and interruption is the same for as long as the two agree on the color of the body, the color of the patch and whether the body's will last. The drop at which the color changes still gives the concentration, as it's meant to. This doesn't cover the pitches, and a new call has to be added to that file's list.
+- The frame rate changes nothing ([timing.stet](timing.stet)). Two calls of `advance` leave everything as one call for their total would. It has the effect of running every step of 10 ms, even when it skips idle ones, and no other call loses the remainder.
+- No call panics.
 
-These take the pH curve and the chart of colors as given.
+These take the pH curve, the chart of colors and the strength of the patch as given, and stop at the C interface.
+
+## What's checked at run time
+The C interface stops a call that's given an invalid enum or text that isn't UTF-8. The C++ constructor throws if that happens, and any other call aborts.
 
 ## What's only tested
-- The pH, against textbook values, and the colors, against indicators' published ranges.
-- When drops fall from an open tap, the pitches, the wording, the timing of flashes, and that the frame rate changes nothing.
-- That observations don't reveal the concentration. The module that words them is given only the names of colors, whether the flask's will last and whether the burette is empty. Tests check that they hold no numbers, and that two concentrations that look alike sound alike.
-- The C++ wrapper and the caller, by test/hosts.sh.
+- The pH, against textbook values, and the colors, against indicators' published ranges. So the drop at which the color changes is only tested too.
+- When drops fall from an open tap, how fast they mix, and which setups are refused.
+- The pitches, and that they tell nothing finer than a tenth of a pH.
+- The wording, that it holds no numbers, the color of a flash, and when news of a passing color comes and goes stale.
+- The C++ wrapper and the caller, by test/hosts.sh. It tries each kind of observation, swirl and solute.

@@ -3,6 +3,7 @@
 part of titration
 
 // Returns the titration one tick later. It leaves out the spare time, which no tick depends on.
+// The result is optional so that `after_ticks` needn't prove that each tick returns.
 fn ticked(titration: Titration) -> Titration? {
   var next = Titration { ..titration, spare_ms: 0 }
   next.tick()
