@@ -83,7 +83,7 @@ The solutions are ideal and at 25 °C, with no carbon dioxide from the air. Indi
 - `lasting`, `turning`, `burette_empty` and `faded` come with the color that the flask's body has now, and `lingering` with the patch's. A patch is said to linger only while it shows, and to have gone only when it has. An empty burette is told once, only if it's empty, and before `next_observation` runs out of things to say.
 - Observations tell no more about the solutions than the flask shows ([secrecy.stet](secrecy.stet)). Give the same lesson with another sample, amount of sample or titrant. Every observation and interruption is the same for as long as the two agree on the color of the body, the color of the patch and whether the body's will last. The drop at which the color changes still gives the concentration, as it's meant to. This doesn't cover the pitches, and a new call has to be added to that file's list.
 - The frame rate changes nothing ([timing.stet](timing.stet)). Two calls of `advance` leave everything as one call for their total would. It has the effect of running every step of 10 ms, even when it skips idle ones, and no other call loses the remainder.
-- No call panics.
+- No call panics, unless memory runs out.
 
 These take the pH curve, the chart of colors and the strength of the patch as given, and stop at the C interface.
 
