@@ -1,6 +1,7 @@
+import ./chart { Rgb }
 import ./samples {
   acetic, ammonia, bromothymol_blue, fading_pink, hydrochloric, hydroxide, methyl_orange, palette,
-  phenolphthalein, phosphoric, thymol_blue,
+  phenolphthalein, phosphoric, thymol_blue, white,
 }
 
 // 25 mL of acid, and 0.1 M sodium hydroxide in drops of 50 µL. 0.1 M acid takes 500 drops.
@@ -125,6 +126,13 @@ test "two indicators find both end points of phosphoric acid" {
   // They're at 400 and 800 drops.
   expect end_points(setup_for(phosphoric(0.08), [methyl_orange, phenolphthalein]))
     == "red, orange at 360, yellow at 395, orange at 793, red at 802"
+}
+
+test "more base never takes phenolphthalein's pink away" {
+  // Boric acid is a buffer where the pink begins, so each hundredth of pH takes a drop or two.
+  boric = Solute { substance: :weak_acid([9.24]), molarity: 0.1 }
+  indicator = Indicator { pkas: [9.4], colors: [white, Rgb { red: 255, green: 90, blue: 160 }] }
+  expect end_points(setup_for(boric, [indicator])) == "colorless, faint pink at 83, pink at 364"
 }
 
 test "a base can be titrated with an acid" {
