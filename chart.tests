@@ -1,3 +1,4 @@
+import random
 import ./samples {
   bromothymol_blue, fading_pink, methyl_orange, palette, phenolphthalein, thymol_blue, white,
 }
@@ -26,6 +27,37 @@ test "indicators change color within their published ranges" {
 
 test "two indicators blend, so that pink over yellow looks red" {
   expect bands([methyl_orange, phenolphthalein]) == "red 3.2 orange 4.0 yellow 8.9 orange 9.9 red"
+}
+
+fn any_color(edit rng: random.Rng) -> Rgb {
+  Rgb { red: u8(rng.below(256)), green: u8(rng.below(256)), blue: u8(rng.below(256)) }
+}
+
+// Returns a pH at which a color comes back, having been gone for less than a tenth of a pH.
+fn first_flicker(chart: Chart) -> Int? {
+  for ph in min_ph + 10..=max_ph {
+    color = chart.color_at(ph)
+    if color == chart.color_at(ph - 1) { continue }
+
+    for earlier in ph - 10..ph {
+      if chart.color_at(earlier) == color { return ph }
+    }
+  }
+
+  none
+}
+
+// A smooth change of color can graze another swatch and turn back, though that's very rare. The
+// seeds are fixed so that it can't fail this test by chance.
+test "no color flickers, whatever the indicators and the palette look like" {
+  set_time_limit(120s)
+  var rng = random.new(each(0..200))
+  indicators = List.filled_by(rng.between(1, 2), _ => {
+    Indicator { pkas: [14.0 * rng.float()], colors: [any_color(edit rng), any_color(edit rng)] }
+  })
+
+  swatches = palette.map(swatch => Swatch { ..swatch, color: any_color(edit rng) })
+  expect first_flicker(Chart.new(indicators, swatches)) is none
 }
 
 test "a flask with no indicator stays colorless" { expect bands([]) == "colorless" }
