@@ -56,7 +56,9 @@ pub fn Chart.is_one_color(self, from: Ph, to: Ph) -> Bool {
 }
 
 // Each indicator acts as a filter, and passes a share of the light that the others let through.
-fn blend(indicators: [Indicator], ph: F64) -> Rgb {
+// The result mustn't be rounded to an Rgb. Its channels would step at different pHs, and carry it
+// back and forth between two swatches.
+fn blend(indicators: [Indicator], ph: F64) -> Oklab {
   require every indicator in indicators { indicator.colors.size == indicator.pkas.size + 1 }
 
   var red = 255.0, green = 255.0, blue = 255.0
@@ -67,7 +69,7 @@ fn blend(indicators: [Indicator], ph: F64) -> Rgb {
     blue *= light_passed(indicator.colors, shares, color => color.blue)
   }
 
-  Rgb { red: to_channel(red), green: to_channel(green), blue: to_channel(blue) }
+  Oklab.from_srgb(red, green, blue)
 }
 
 // The forms' colors are averaged, so that an indicator is halfway between two of them at its pKa.
@@ -79,18 +81,33 @@ fn light_passed(forms: [Rgb], shares: [F64], channel: fn(Rgb) -> u8) -> F64 {
   passed
 }
 
-fn to_channel(level: F64) -> u8 { u8(level.round().to_int_clamped(0, 255)) }
-
 // The first swatch wins a tie.
-fn nearest(palette: [Swatch], color: Rgb) -> read Swatch {
+fn nearest(palette: [Swatch], color: Oklab) -> read Swatch {
   require not palette.is_empty()
 
-  palette.min_by(swatch => distance(swatch.color, color)) else never
+  palette.min_by(swatch => swatch.color.to_oklab().distance(color)) else never
 }
 
 // Distances in Oklab are close to the differences that an eye sees.
-fn distance(first: Rgb, second: Rgb) -> F64 {
-  (light, a, b) = colors.rgb(first.red, first.green, first.blue).to_oklab()
-  (other_light, other_a, other_b) = colors.rgb(second.red, second.green, second.blue).to_oklab()
-  (light - other_light).hypot(a - other_a).hypot(b - other_b)
+type Oklab { light: F64, a: F64, b: F64 }
+
+// The channels go from 0 to 255. `colors` has this conversion too, but only for whole numbers.
+fn Oklab.from_srgb(red: F64, green: F64, blue: F64) -> Oklab {
+  r = colors.srgb_to_linear(red / 255.0)
+  g = colors.srgb_to_linear(green / 255.0)
+  b = colors.srgb_to_linear(blue / 255.0)
+  long = (0.4122214708 * r + 0.5363325363 * g + 0.0514459929 * b).cbrt()
+  medium = (0.2119034982 * r + 0.6806995451 * g + 0.1073969566 * b).cbrt()
+  short = (0.0883024619 * r + 0.2817188376 * g + 0.6299787005 * b).cbrt()
+  Oklab {
+    light: 0.2104542553 * long + 0.7936177850 * medium - 0.0040720468 * short,
+    a: 1.9779984951 * long - 2.4285922050 * medium + 0.4505937099 * short,
+    b: 0.0259040371 * long + 0.7827717662 * medium - 0.8086757660 * short,
+  }
+}
+
+fn Rgb.to_oklab(self) -> Oklab { Oklab.from_srgb(F64(@red), F64(@green), F64(@blue)) }
+
+fn Oklab.distance(self, other: Oklab) -> F64 {
+  (@light - other.light).hypot(@a - other.a).hypot(@b - other.b)
 }

@@ -17,12 +17,12 @@ fn bands(indicators: [Indicator], swatches: [Swatch] = palette) -> Text {
 }
 
 test "indicators change color within their published ranges" {
-  expect bands([phenolphthalein]) == "colorless 8.4 faint pink 9.5 pink"  // 8.2 to 10
+  expect bands([phenolphthalein]) == "colorless 8.5 faint pink 9.5 pink"  // 8.2 to 10
   expect bands([methyl_orange]) == "red 3.2 orange 4.0 yellow"            // 3.1 to 4.4
   expect bands([bromothymol_blue]) == "yellow 6.7 green 7.5 blue"         // 6 to 7.6
 
   // 1.2 to 2.8, and 8 to 9.6
-  expect bands([thymol_blue]) == "red 1.4 orange 2.2 yellow 8.4 green 9.3 blue"
+  expect bands([thymol_blue]) == "red 1.4 orange 2.3 yellow 8.4 green 9.3 blue"
 }
 
 test "two indicators blend, so that pink over yellow looks red" {
@@ -64,7 +64,7 @@ test "a flask with no indicator stays colorless" { expect bands([]) == "colorles
 
 test "swatches that share a name are one color" {
   renamed = palette.map(swatch => Swatch { ..swatch, name: swatch.name.trim_prefix("faint ") })
-  expect bands([phenolphthalein], renamed) == "colorless 8.4 pink"
+  expect bands([phenolphthalein], renamed) == "colorless 8.5 pink"
 }
 
 test "two pHs of one color may have another color between them" {
@@ -91,4 +91,9 @@ test "one bad indicator or swatch among good ones is refused" {
 
 test "the first of two equal swatches names the color" {
   expect bands([], palette + [Swatch { name: "clear", color: white }]) == "colorless"
+}
+
+test "Oklab agrees with the standard library's" (color: Rgb) {
+  (light, a, b) = colors.rgb(color.red, color.green, color.blue).to_oklab()
+  expect color.to_oklab().distance(Oklab { light, a, b }) < 1e-6
 }

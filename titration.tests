@@ -118,8 +118,8 @@ test "the color changes at the drop that neutralizes the sample" {
 }
 
 test "a badly chosen indicator changes long before the end point" {
-  // The colors change at pH 3.18 and 4.04, which is less than a sixth of the way there.
-  expect end_points(setup_for(acetic(0.1), [methyl_orange])) == "red, orange at 10, yellow at 79"
+  // The colors change at pH 3.18 and 4.05, which is less than a sixth of the way there.
+  expect end_points(setup_for(acetic(0.1), [methyl_orange])) == "red, orange at 10, yellow at 81"
 }
 
 test "two indicators find both end points of phosphoric acid" {
@@ -203,7 +203,7 @@ test "flashes begin as the end point nears, and then linger for longer" {
   lingering = "0 ms: Flashes pink. 1500 ms: Patch lingering, pink."
   expect said_of_drop(495) == "{lingering} 1780 ms: Patch gone, still colorless."
   expect said_of_drop(499) == "{lingering} 2750 ms: Patch gone, still colorless."
-  expect said_of_drop(500) == "{lingering} 1540 ms: Now faint pink, and it stays."
+  expect said_of_drop(500) == "{lingering} 1560 ms: Now faint pink, and it stays."
 }
 
 test "news goes stale on time in a flask that has finished mixing" {
