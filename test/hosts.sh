@@ -16,3 +16,6 @@ dist/tests
 compile tutor
 echo 's f 40. c 5. r 16d 9. d 4. d p 4. r' | dist/tutor > dist/lesson.txt
 diff hosts/cpp/lesson.txt dist/lesson.txt
+
+# The keys end while the burette's news is being spoken, and the end point is waiting behind it.
+echo 'v 1000d .' | dist/tutor | grep -q 'Now pink, and it stays'
