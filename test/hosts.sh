@@ -19,3 +19,20 @@ diff hosts/cpp/lesson.txt dist/lesson.txt
 
 # The keys end while the burette's news is being spoken, and the end point is waiting behind it.
 echo 'v 1000d .' | dist/tutor | grep -q 'Now pink, and it stays'
+
+# However far speech is behind when the keys end, all that mustn't be lost is still told. The 418th
+# drop is the end point, and any more turn the flask pink within a second, so a longer wait should
+# add nothing.
+lasting_news() { echo "$1" | dist/tutor | grep -E 'stays|Earlier|empty'; }
+
+for first_drops in 18 19 30; do
+  for pause in 0 1 2 3; do
+    for last_drops in 1 2 20 1000; do
+      keys="v 400d 5. ${first_drops}d $pause. ${last_drops}d ."
+      if [ "$(lasting_news "$keys")" != "$(lasting_news "$keys 60.")" ]; then
+        echo "news was lost after the keys: $keys" >&2
+        exit 1
+      fi
+    done
+  done
+done
