@@ -59,13 +59,14 @@ class Lesson {
   static constexpr int frame_ms = 20;
   static constexpr int ms_per_word = 300;
 
-  // This is the loop that a real program needs too.
+  // This is the loop that a real program needs too. Speech comes last, so that a frame which ends in
+  // silence has left nothing unsaid.
   void run_frame() {
+    lab_.advance(frame_ms);
+    now_ms_ += frame_ms;
     if (now_ms_ >= speech_ends_ms_ || lab_.should_interrupt(speaking_)) {
       if (auto observation = lab_.next_observation()) speak(*observation);
     }
-    lab_.advance(frame_ms);
-    now_ms_ += frame_ms;
   }
 
   void speak(const Observation &observation) {
