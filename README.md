@@ -59,7 +59,7 @@ A real program does this in each frame, as `run_frame` does in tutor.cpp:
 
 `flask_color` and `delivered_microliters` answer the student's questions at any time.
 
-Give each indicator's colors as the flask would look against white paper. The flask is called by the name of the nearest color in the palette, so list the shades in between too, such as green for an indicator that goes from yellow to blue.
+Give each indicator's colors as the flask would look against white paper. The flask is called by the name of the nearest color in the palette, so list the shades in between too, such as green for an indicator that goes from yellow to blue. Leave out colors that the lesson can't show, since a blend may happen to be nearest to one.
 
 These are the observations, most important first. For another language, build your own words from `kind` and `color`.
 
@@ -81,7 +81,7 @@ The solutions are ideal and at 25 °C, with no carbon dioxide from the air. Indi
 - When the flask has changed color, that's queued as soon as mixing has no other color to pass through, even while drops are falling. Nothing more is queued until the color has changed again. The flask is looked at every 10 ms and after each `release_drop`, so a color that comes and goes in between isn't seen.
 - A lasting change leaves the queue only by being returned. They're returned once each, oldest first and before anything else. You're never told to interrupt one, and always told to interrupt news of a passing color for one.
 - `lasting`, `turning`, `burette_empty` and `faded` come with the color that the flask's body has now, and `lingering` with the patch's. A patch is said to linger only while it shows, and to have gone only when it has. An empty burette is told once, only if it's empty, and before `next_observation` runs out of things to say.
-- Observations tell no more about the solutions than the flask shows ([secrecy.stet](secrecy.stet)). Give the same lesson with another sample, amount of sample or titrant. Every observation and interruption is the same for as long as the two agree on the color of the body, the color of the patch and whether the body's will last. The drop at which the color changes still gives the concentration, as it's meant to. This doesn't cover the pitches, and a new call has to be added to that file's list.
+- Observations tell no more about the solutions than the flask shows ([secrecy.stet](secrecy.stet)). Give the same lesson with another sample, amount of sample or titrant. Every observation and interruption is the same for as long as the two agree on the color of the body, the color of the patch and whether the body's will last. The drop at which the color changes still gives the concentration, as it's meant to, and so can the time that a patch takes to fade (see NOTES.md). This doesn't cover the pitches, and a new call has to be added to that file's list.
 - The frame rate changes nothing ([timing.stet](timing.stet)). Two calls of `advance` leave everything as one call for their total would. It has the effect of running every step of 10 ms, even when it skips idle ones, and no other call loses the remainder.
 - No call panics, unless memory runs out.
 
@@ -91,8 +91,8 @@ These take the pH curve, the chart of colors and the strength of the patch as gi
 The C interface stops a call that's given an invalid enum or text that isn't UTF-8. The C++ constructor throws if that happens, and any other call aborts.
 
 ## What's only tested
-- The pH, against textbook values, and the colors, against indicators' published ranges. So the drop at which the color changes is only tested too.
+- The pH, against textbook values, and the colors, against indicators' published ranges. So the drop at which the color changes is only tested too, and so is that a color doesn't flicker.
 - When drops fall from an open tap, how fast they mix, and which setups are refused.
 - The pitches, and that they tell nothing finer than a tenth of a pH.
 - The wording, that it holds no numbers, the color of a flash, and when news of a passing color comes and goes stale.
-- The C++ wrapper and the caller, by test/hosts.sh. It tries each kind of observation, swirl and solute.
+- The C++ wrapper and the caller, by test/hosts.sh. It tries each kind of observation, swirl and solute, and that the caller tells every waiting change before it quits.
