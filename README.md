@@ -1,6 +1,8 @@
 # A Titration You Can Hear
 A library for C++ that lets a blind student perform a titration by ear. Your program keeps the keyboard, the speech and the tones, and supplies the solutions and the indicators' colors. The library drips the titrant, mixes the patch where it lands into the flask, and solves the pH of both. It gives you two pitches, and the most important thing to say whenever speech is free.
 
+It's for practice, and not for exams. The unknown concentration is kept from the words, but their timing may hint at it. So may the pitch, in its steps of 0.1 pH, as a pH meter does. Nothing is random, so the same keys always give the same lesson.
+
 ## Build it and try it
     stet release titration.stet --lib c -o dist/c
     gcc -O2 -c dist/c/titration_rt.c -o dist/titration_rt.o
@@ -81,7 +83,7 @@ The solutions are ideal and at 25 °C, with no carbon dioxide from the air. Indi
 - When the flask has changed color, that's queued as soon as mixing has no other color to pass through, even while drops are falling. Nothing more is queued until the color has changed again. The flask is looked at every 10 ms and after each `release_drop`, so a color that comes and goes in between isn't seen.
 - A lasting change leaves the queue only by being returned. They're returned once each, oldest first and before anything else. You're never told to interrupt one, and always told to interrupt news of a passing color for one.
 - `lasting`, `turning`, `burette_empty` and `faded` come with the color that the flask's body has now, and `lingering` with the patch's. A patch is said to linger only while it shows, and to have gone only when it has. An empty burette is told once, only if it's empty, and before `next_observation` runs out of things to say.
-- Observations tell no more about the solutions than the flask shows ([secrecy.stet](secrecy.stet)). Give the same lesson with another sample, amount of sample or titrant. Every observation and interruption is the same for as long as the two agree on the color of the body, the color of the patch and whether the body's will last. The drop at which the color changes still gives the concentration, as it's meant to, and so can the time that a patch takes to fade (see NOTES.md). This doesn't cover the pitches, and a new call has to be added to that file's list.
+- Observations tell no more about the solutions than the flask shows ([secrecy.stet](secrecy.stet)). Give the same lesson with another sample, amount of sample or titrant. Every observation and interruption is the same for as long as the two agree on the color of the body, the color of the patch and whether the body's will last. The drop at which the color changes still gives the concentration, as it's meant to, and so can the time that a patch takes to fade. This doesn't cover the pitches, and a new call has to be added to that file's list.
 - The frame rate changes nothing ([timing.stet](timing.stet)). Two calls of `advance` leave everything as one call for their total would. It has the effect of running every step of 10 ms, even when it skips idle ones, and no other call loses the remainder.
 - No call panics, unless memory runs out.
 
