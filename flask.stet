@@ -15,6 +15,10 @@ pub const tick_ms = 10
 // The patch is a hundredth of the liquid, which is five or ten drops in a usual titration.
 const patches_per_flask = 100
 
+// Near the end point, the same titrant is enough to color a tenth of the liquid, and then a third.
+const wide_clouds_per_flask = 10
+const huge_clouds_per_flask = 3
+
 // This is the most that a burette can hold.
 pub const max_nanoliters = 4_294_967_295_000
 
@@ -45,4 +49,10 @@ pub fn Flask.mix(edit self, swirl: Swirl) {
 pub fn Flask.is_mixed(self) -> Bool { @mixed == @added }
 
 // Returns the dose of titrant that would make the whole flask like the patch is now.
-pub fn Flask.patch_dose(self) -> Int { @mixed + (@added - @mixed) * patches_per_flask }
+pub fn Flask.patch_dose(self) -> Int { @dose_in_one_of(patches_per_flask) }
+
+pub fn Flask.wide_dose(self) -> Int { @dose_in_one_of(wide_clouds_per_flask) }
+pub fn Flask.huge_dose(self) -> Int { @dose_in_one_of(huge_clouds_per_flask) }
+
+// The liquid is divided into equal parts, and one holds all the titrant that hasn't spread.
+fn Flask.dose_in_one_of(self, parts: u8) -> Int { @mixed + (@added - @mixed) * parts }

@@ -15,6 +15,7 @@ test "a drop lands in the patch, and leaves the body as it was" {
   var flask = Flask.new()
   flask.add(drop)
   expect flask.mixed == 0 and flask.patch_dose() == 100 * drop
+  expect flask.wide_dose() == 10 * drop and flask.huge_dose() == 3 * drop
 }
 
 test "harder swirling spreads a drop sooner" {

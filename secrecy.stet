@@ -3,7 +3,8 @@
 
 part of titration
 
-// These are all the calls that change a titration or decide what's spoken. Add any new one here.
+// These are all the calls that change a titration, decide what's spoken or give the cloud's size.
+// Add any new one here.
 pub type Call =
   | release_drop
   | set_flow(u32)
@@ -12,8 +13,9 @@ pub type Call =
   | tick
   | next_observation
   | should_interrupt(Kind)
+  | cloud_size
 
-type Answer = nothing | flag(Bool) | heard(Observation, Text)
+type Answer = nothing | flag(Bool) | heard(Observation, Text) | size(CloudSize)
 
 fn answer(edit titration: Titration, call: Call) -> Answer {
   match call {
@@ -25,6 +27,7 @@ fn answer(edit titration: Titration, call: Call) -> Answer {
       return :heard(heard, heard.text())
     }
     :should_interrupt(kind) => return :flag(titration.should_interrupt(kind))
+    :cloud_size => return :size(titration.cloud_size())
   }
 
   :nothing
@@ -45,6 +48,11 @@ spec fn look_alike(first: Titration, second: Titration) -> Bool {
   first.flask_color() == second.flask_color()
     and first.patch_color() == second.patch_color()
     and first.is_settled() == second.is_settled()
+}
+
+// The cloud may show as well, but only to a student who asks about it.
+spec fn clouds_look_alike(first: Titration, second: Titration, call: Call) -> Bool {
+  if call is :cloud_size { first.cloud() == second.cloud() }
 }
 
 // The solutions have no say in what colors are called. If they look alike, they leave no trace in a
@@ -74,7 +82,9 @@ pub fn unknowns_sound_alike(
   first_answer = answer(edit first, call)
   second_answer = answer(edit second, call)
   proof_only(
-    if differ_only_in_curve(old first, old second) and look_alike(first, second) {
+    if differ_only_in_curve(old first, old second)
+        and look_alike(first, second)
+        and clouds_look_alike(first, second, call) {
       first_answer == second_answer and differ_only_in_curve(first, second)
     }
   )

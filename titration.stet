@@ -11,6 +11,7 @@ import ./chart { BadColors, Chart, Indicator, Swatch }
 import ./chemistry { BadSolution, Ph, Solute, Solution }
 import ./curve { Curve }
 import ./flask { Flask, Swirl, tick_ms }
+import ./guide { Cloud, CloudSize }
 import ./narrator { Kind, Narrator, Observation, Sight }
 
 // What the tutor prepares. The unknown may be either the sample, which is in the flask, or the
@@ -274,6 +275,9 @@ export fn Titration.flask_color(self) -> Str {
   @chart.color_at(@curve.ph_at(@flask.mixed))
 }
 
+// Returns how far the color of the drops reaches now, whether or not guidance is on.
+export fn Titration.cloud_size(self) -> CloudSize { @cloud().size }
+
 export fn Titration.drops_released(self) -> u32 { @burette.drops_released }
 
 // Returns the burette's reading.
@@ -313,6 +317,19 @@ fn look(burette: Burette, flask: Flask, curve: Curve, chart: Chart) -> Sight {
     will_last: chart.is_one_color(ph, curve.ph_at(flask.added)),
     is_burette_empty: burette.is_empty(),
   }
+}
+
+// This isn't part of `look`, since no tick needs it.
+fn Titration.cloud(self) -> Cloud {
+  body = @flask_color()
+  third = @chart.color_at(@curve.ph_at(@flask.huge_dose()))
+  if third != body { return Cloud { size: :huge, color: third } }
+
+  tenth = @chart.color_at(@curve.ph_at(@flask.wide_dose()))
+  if tenth != body { return Cloud { size: :wide, color: tenth } }
+
+  patch = @chart.color_at(@curve.ph_at(@flask.patch_dose()))
+  Cloud { size: if patch != body { :patch } else { :nothing }, color: patch }
 }
 
 // Returns true if a tick would change nothing.

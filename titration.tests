@@ -259,3 +259,45 @@ test "a color that comes and goes in the whole flask is never called lasting" {
 
   expect has_turned_pink and lasting == ["Now colorless, and it stays."]
 }
+
+// The small caller's vinegar, whose end point is drop 418, with these drops evenly mixed in.
+fn vinegar_from(drops: Int) -> Titration {
+  var titration = Titration.new(setup_for(acetic(0.0836)))
+  titration.add_and_mix(drops)
+  _ = titration.all_said()
+  titration.advance(60_000)
+  titration
+}
+
+fn size_of_drop_after(drops: Int) -> CloudSize {
+  var titration = vinegar_from(drops)
+  _ = titration.release_drop()
+  titration.cloud_size()
+}
+
+test size_of_drop_after {
+  300 => :nothing
+  400 => :patch
+  410 => :wide
+  416 => :huge
+}
+
+test "a cloud shrinks to nothing as it's swirled in" {
+  var titration = vinegar_from(416), sizes = List<CloudSize>()
+  titration.set_swirl(:vigorous)
+  _ = titration.release_drop()
+  for _ in 0..200 {
+    sizes.push(titration.cloud_size())
+    titration.advance(10)
+  }
+
+  sizes.dedup()
+  expect sizes == [:huge, :wide, :patch, :nothing]
+}
+
+test "there's a cloud even if the patch has gone through its color and doesn't show" {
+  var titration = Titration.new(setup_for(acetic(0.1), [fading_pink]))
+  titration.add_and_mix(497)
+  _ = titration.release_drop()
+  expect titration.cloud() == Cloud { size: :huge, color: "pink" } and titration.all_said() == ""
+}

@@ -17,6 +17,9 @@ compile tutor
 echo 's f 40. c 5. r 16d 9. d 4. d p 4. r' | dist/tutor > dist/lesson.txt
 diff hosts/cpp/lesson.txt dist/lesson.txt
 
+sizes=$(echo 'v 300d 9. d z 99d 9. d z 9d 9. d z 5d 9. d z' | dist/tutor | grep -o '\[size.*' | tr -d '\n')
+[ "$sizes" = '[size: none][size: patch][size: wide][size: huge]' ]
+
 # The keys end while the burette's news is being spoken, and the end point is waiting behind it.
 echo 'v 1000d .' | dist/tutor | grep -q 'Now pink, and it stays'
 

@@ -30,6 +30,13 @@ enum class Kind : titration_Kind {
   faded = titration_Kind_faded,
 };
 
+enum class CloudSize : titration_CloudSize {
+  none = titration_CloudSize_nothing,
+  patch = titration_CloudSize_patch,
+  wide = titration_CloudSize_wide,
+  huge = titration_CloudSize_huge,
+};
+
 // `text` is in English. For other wording, build your own from `kind` and `color`.
 struct Observation {
   Kind kind;
@@ -179,6 +186,7 @@ class Titration {
     return {color.data, color.size};
   }
 
+  CloudSize cloud_size() const { return CloudSize(titration_Titration_cloud_size(&handle_)); }
   uint32_t drops_released() const { return titration_Titration_drops_released(&handle_); }
   uint32_t delivered_microliters() const { return titration_Titration_delivered_microliters(&handle_); }
   Pitches pitches() const { return titration_Titration_pitches(&handle_); }

@@ -4,6 +4,7 @@
 //   d  release a drop      f  open the tap fully     t  let it trickle    c  close it
 //   s  swirl gently        v  swirl vigorously       h  hold still
 //   r  read the burette    p  play the two tones     .  wait a second
+//   z  ask for the cloud's size
 //
 // A number before a key repeats it, so "30." waits for half a minute.
 #include <algorithm>
@@ -28,6 +29,16 @@ static Setup vinegar() {
   };
 }
 
+static std::string name_of(CloudSize size) {
+  switch (size) {
+    case CloudSize::none: break;
+    case CloudSize::patch: return "patch";
+    case CloudSize::wide: return "wide";
+    case CloudSize::huge: return "huge";
+  }
+  return "none";
+}
+
 class Lesson {
  public:
   Lesson() { print("The flask is " + lab_.flask_color() + "."); }
@@ -44,6 +55,7 @@ class Lesson {
       case 'h': lab_.set_swirl(Swirl::still); break;
       case 'r': read_burette(); break;
       case 'p': play_tones(); break;
+      case 'z': print("[size: " + name_of(lab_.cloud_size()) + "]"); break;
       case '.': for (int frame = 0; frame < 1000 / frame_ms; frame++) run_frame(); break;
       default: return false;
     }
@@ -113,7 +125,7 @@ int main() {
 
     for (; repeats > 0; repeats--) {
       if (lesson.press(key)) continue;
-      std::fputs("The keys are d, f, t, c, s, v, h, r, p and a period.\n", stderr);
+      std::fputs("The keys are d, f, t, c, s, v, h, r, p, z and a period.\n", stderr);
       return 2;
     }
   }
