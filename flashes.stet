@@ -47,6 +47,11 @@ pub fn Flashes.watch(edit self, color: Str?, elapsed_ms: u16) {
 // Says no more about the present flash.
 pub fn Flashes.dismiss(edit self) { (@phase, @news) = (:quiet, none) }
 
+// Leaves a waiting flash unsaid. Its patch may still linger and go.
+pub fn Flashes.discard_flash(edit self) {
+  if @news is some(:flash(_)) { @news = none }
+}
+
 pub fn Flashes.take_news(edit self) -> News? { @news.take() }
 
 // Returns true if time alone may bring news, or make it stale.

@@ -1,8 +1,57 @@
-// Guidance, which lets the student hear the end point coming.
+// Guidance, which lets the student hear the end point coming. It keeps its times whether it's on or
+// off. Like the narrator, it's told only what there is to see.
 
-// How much of the liquid has another color than its body. Only `wide` and `huge` are told as
-// clouds.
+// How much of the liquid differs in color from its body. Only `wide` and `huge` are told as clouds.
 pub type CloudSize = nothing | patch | wide | huge
 
 // If the size is `nothing`, the color is the body's.
 pub data Cloud { size: CloudSize, color: Str }
+
+// News isn't repeated for this long.
+const pause_ms = 5000
+
+pub type Guide {
+  pub readonly is_on: Bool = false,
+
+  // The milliseconds that are left until each kind of news may be told again.
+  wide_pause: u16 = 0,
+  huge_pause: u16 = 0,
+
+  // True if no drop has fallen since the body changed color.
+  awaits_drop: Bool = false,
+}
+
+pub fn Guide.new() -> Guide { Guide {} }
+
+pub fn Guide.set_on(edit self, is_on: Bool) { @is_on = is_on }
+
+pub fn Guide.watch(edit self, elapsed_ms: u16) {
+  @wide_pause = @wide_pause.saturating_sub(elapsed_ms)
+  @huge_pause = @huge_pause.saturating_sub(elapsed_ms)
+}
+
+// A drop that's released by hand gets its own news.
+pub fn Guide.note_drop(edit self, is_by_hand: Bool) {
+  @awaits_drop = false
+  if is_by_hand { (@wide_pause, @huge_pause) = (0, 0) }
+}
+
+pub fn Guide.note_body_change(edit self) { @awaits_drop = true }
+
+pub fn Guide.note_cloud_told(edit self, size: CloudSize) {
+  @wide_pause = pause_ms
+  if size == :huge { @huge_pause = pause_ms }
+}
+
+pub fn Guide.is_cloud_due(self, size: CloudSize) -> Bool {
+  if not @is_on or @awaits_drop { return false }
+
+  match size {
+    :nothing | :patch => false
+    :wide => @wide_pause == 0
+    :huge => @huge_pause == 0
+  }
+}
+
+// Returns true if time alone may change what's due.
+pub fn Guide.is_timing(self) -> Bool { @wide_pause > 0 or @huge_pause > 0 }

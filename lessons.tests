@@ -16,7 +16,7 @@ type Tenths = Int where 0 <= it <= 30
 
 // A blink is a few milliseconds, which makes the next step fall between two ticks.
 type Blink = u32 where 1 <= it <= 19
-type Step = drop | flow(Tap) | swirl(Swirl) | wait(Tenths) | blink(Blink) | listen
+type Step = drop | flow(Tap) | swirl(Swirl) | guide(Bool) | wait(Tenths) | blink(Blink) | listen
 
 // The sample takes only about ten drops, so that a short lesson reaches every color.
 fn small_setup(sample: Solute, titrant: Solute, indicators: [Indicator]) -> Setup {
@@ -46,6 +46,7 @@ fn perform(edit titration: Titration, step: Step, frame_ms: u32 = 10_000) -> Obs
     :drop => _ = titration.release_drop()
     :flow(rate) => titration.set_flow(u32(rate))
     :swirl(swirl) => titration.set_swirl(swirl)
+    :guide(is_on) => titration.set_guidance(is_on)
     :wait(tenths) => {
       var left = u32(tenths * 100)
       while left > 0 {
@@ -130,7 +131,7 @@ test "the reading is the whole drops that were asked for or had time to form" (s
         nanoliters += rate * ((blinked_ms % 10 + ms) / 10 * 10)
         blinked_ms += ms
       }
-      :swirl(_) | :listen => {}
+      :swirl(_) | :guide(_) | :listen => {}
     }
 
     drops = min(single_drops + nanoliters / 50_000, 30)
@@ -143,7 +144,7 @@ test "the frame rate changes nothing" (flask: Flask, steps: List<Step>) {
   var jerky = copy smooth
   for step in steps {
     expect perform(edit smooth, step, frame_ms: 7) == perform(edit jerky, step)
-    expect smooth.pitches() == jerky.pitches()
+    expect smooth.pitches() == jerky.pitches() and smooth.cloud_size() == jerky.cloud_size()
     expect smooth.drops_released() == jerky.drops_released()
   }
 }

@@ -3,6 +3,7 @@
 // away.
 
 import ./flashes { Flashes }
+import ./guide { Cloud, CloudSize, Guide }
 
 // What there is to see at one moment.
 pub data Sight {
@@ -18,6 +19,7 @@ pub data Sight {
   is_burette_empty: Bool,
 }
 
+// Add a new kind at the end, since C knows each by its position.
 pub type Kind =
   // The whole flask has changed to this color, and swirling won't take it away.
   | lasting
@@ -33,6 +35,10 @@ pub type Kind =
   | lingering
   // The lingering patch has gone, and left the flask this color, as it was before.
   | faded
+  // A tenth of the liquid has this color now. It's told only with guidance.
+  | wide_cloud
+  // The same, for a third of the liquid.
+  | huge_cloud
 
 pub data Observation { kind: Kind, color: Text }
 
@@ -46,6 +52,8 @@ export fn Observation.text(self) -> Text {
     :flash => "Flashes {@color}."
     :lingering => "Patch lingering, {@color}."
     :faded => "Patch gone, still {@color}."
+    :wide_cloud => "Wide cloud, {@color}."
+    :huge_cloud => "Huge cloud, {@color}."
   }
 }
 
@@ -60,16 +68,26 @@ pub type Narrator {
   is_turning_told: Bool = false,
   pub readonly is_empty_told: Bool = false,
   pub readonly flashes: Flashes = Flashes.new(),
+  pub readonly guide: Guide = Guide.new(),
 } where 1 <= next_change <= changes.size
 
 pub fn Narrator.new(color: Str) -> Narrator { Narrator { changes: [color] } }
 
+pub fn Narrator.set_guidance(edit self, is_on: Bool) { @guide.set_on(is_on) }
+
+// Call this when drops have fallen, and then call `watch`.
+pub fn Narrator.note_drop(edit self, is_by_hand: Bool) { @guide.note_drop(is_by_hand) }
+
 // Call this whenever time has passed, or the sight may have changed.
 pub fn Narrator.watch(edit self, sight: Sight, elapsed_ms: u16) {
   @flashes.watch(if sight.patch == sight.flask { none } else { sight.patch }, elapsed_ms)
+  @guide.watch(elapsed_ms)
 
   // A flash that has spread to the whole flask didn't fade, and is no longer the news.
-  if sight.flask != @body_color() { @flashes.dismiss() }
+  if sight.flask != @body_color() {
+    @flashes.dismiss()
+    @guide.note_body_change()
+  }
 
   if sight.will_last {
     if @turning is not none or sight.flask != @lasting_color() { @changes.push(sight.flask) }
@@ -81,7 +99,7 @@ pub fn Narrator.watch(edit self, sight: Sight, elapsed_ms: u16) {
 }
 
 // Returns the most important thing that hasn't been said yet, worded for how the flask looks now.
-pub fn Narrator.next(edit self, sight: Sight) -> Observation? {
+pub fn Narrator.next(edit self, sight: Sight, cloud: Cloud) -> Observation? {
   if @changes.get(@next_change) is some(color) {
     @next_change += 1
     is_current = @next_change == @changes.size and sight.will_last and sight.flask == color
@@ -98,6 +116,13 @@ pub fn Narrator.next(edit self, sight: Sight) -> Observation? {
     return Observation { kind: :burette_empty, color: sight.flask }
   }
 
+  if @guide.is_cloud_due(cloud.size) {
+    @guide.note_cloud_told(cloud.size)
+    @flashes.discard_flash()
+    kind: Kind = if cloud.size == :huge { :huge_cloud } else { :wide_cloud }
+    return Observation { kind, color: cloud.color }
+  }
+
   match try @flashes.take_news() {
     :flash(color) => Observation { kind: :flash, color }
     :lingering => Observation { kind: :lingering, color: sight.patch }
@@ -106,18 +131,21 @@ pub fn Narrator.next(edit self, sight: Sight) -> Observation? {
 }
 
 // Returns true if what's waiting is worth cutting short an observation of this kind.
-pub fn Narrator.should_interrupt(self, speaking: Kind) -> Bool {
+pub fn Narrator.should_interrupt(self, speaking: Kind, size: CloudSize) -> Bool {
   has_change = @next_change < @changes.size
+  has_body_news = has_change or (@turning is not none and not @is_turning_told)
   match speaking {
     // These are only said once, so cutting one short would lose it.
     :lasting | :overtaken | :burette_empty => false
     :turning => has_change
-    :flash | :lingering | :faded => has_change or (@turning is not none and not @is_turning_told)
+    :huge_cloud => has_body_news
+    :wide_cloud => has_body_news or (size == :huge and @guide.is_cloud_due(size))
+    :flash | :lingering | :faded => has_body_news or @guide.is_cloud_due(size)
   }
 }
 
 // Returns true if time alone may change what there is to say.
-pub fn Narrator.is_timing(self) -> Bool { @flashes.is_timing() }
+pub fn Narrator.is_timing(self) -> Bool { @flashes.is_timing() or @guide.is_timing() }
 
 pub fn Narrator.lasting_color(self) -> Str { @changes[@changes.size - 1] }
 

@@ -6,12 +6,14 @@ fn passing(color: Str) -> Sight { Sight { ..settled(color), will_last: false } }
 
 fn patched(sight: Sight, patch: Str) -> Sight { Sight { ..sight, patch } }
 
+const no_cloud = Cloud { size: :nothing, color: "" }
+
 // Shows the narrator each sight, a second apart, and then returns all that it has to say.
-fn Narrator.describe(edit self, sights: [Sight]) -> Text {
+fn Narrator.describe(edit self, sights: [Sight], cloud: Cloud = no_cloud) -> Text {
   for sight in sights { @watch(sight, 1000) }
 
   var said = List<Text>()
-  while @next(sights[sights.size - 1]) is some(observation) { said.push(observation.text()) }
+  while @next(sights[sights.size - 1], cloud) is some(observation) { said.push(observation.text()) }
   said.join(" ")
 }
 
@@ -106,23 +108,75 @@ test "an empty burette comes with the color of the flask's body" {
   var narrator = Narrator.new("yellow")
   sight = Sight { ..patched(passing("yellow"), "blue"), is_burette_empty: true }
   narrator.watch(sight, 10)
-  expect narrator.next(sight) == Observation { kind: :burette_empty, color: "yellow" }
+  expect narrator.next(sight, no_cloud) == Observation { kind: :burette_empty, color: "yellow" }
 }
 
 fn kinds_interrupted_by(sight: Sight) -> List<Kind> {
   var narrator = Narrator.new("yellow")
   narrator.watch(sight, 10)
-  Kind.all.filter(kind => narrator.should_interrupt(kind))
+  Kind.all.filter(kind => narrator.should_interrupt(kind, :nothing))
 }
 
 test "news of the whole flask interrupts only what's less important" {
-  expect kinds_interrupted_by(settled("blue")) == [:turning, :flash, :lingering, :faded]
-  expect kinds_interrupted_by(passing("green")) == [:flash, :lingering, :faded]
+  lesser: List<Kind> = [:flash, :lingering, :faded, :wide_cloud, :huge_cloud]
+  expect kinds_interrupted_by(settled("blue")) == [Kind.turning] + lesser
+  expect kinds_interrupted_by(passing("green")) == lesser
   expect kinds_interrupted_by(patched(settled("yellow"), "blue")).is_empty()
 }
 
 test "news that has been told interrupts nothing" {
   var narrator = Narrator.new("yellow")
   expect narrator.describe([each(settled("blue"), passing("green"))]) != ""
-  expect not narrator.should_interrupt(each(Kind.all))
+  expect not narrator.should_interrupt(each(Kind.all), :nothing)
+}
+
+const wide = Cloud { size: :wide, color: "green" }
+const huge = Cloud { size: :huge, color: "green" }
+
+fn guided(color: Str) -> Narrator {
+  var narrator = Narrator.new(color)
+  narrator.set_guidance(true)
+  narrator
+}
+
+test "a cloud is told only while guidance is on" {
+  var narrator = Narrator.new("yellow")
+  expect narrator.describe([passing("yellow")], huge) == ""
+  expect not narrator.should_interrupt(each(Kind.all), :huge)
+
+  narrator.set_guidance(true)
+  expect narrator.describe([passing("yellow")], huge) == "Huge cloud, green."
+}
+
+test "a cloud comes after the empty burette, and takes the place of a flash" {
+  var narrator = guided("yellow")
+  empty = Sight { ..patched(passing("yellow"), "blue"), is_burette_empty: true }
+  expect narrator.describe([empty], wide) == "The burette is empty. Wide cloud, green."
+}
+
+test "a cloud comes before a lingering patch or its end, which are still told" {
+  var narrator = guided("yellow")
+  flash = patched(passing("yellow"), "blue")
+  expect narrator.describe([flash, flash, flash], wide)
+    == "Wide cloud, green. Patch lingering, blue."
+  expect narrator.describe([passing("yellow")], huge)
+    == "Huge cloud, green. Patch gone, still yellow."
+}
+
+test "a cloud that's due interrupts news of the patch, and a smaller cloud" {
+  narrator = guided("yellow")
+  of_patch: List<Kind> = [:flash, :lingering, :faded]
+  expect Kind.all.filter(kind => narrator.should_interrupt(kind, :patch)).is_empty()
+  expect Kind.all.filter(kind => narrator.should_interrupt(kind, :wide)) == of_patch
+  expect Kind.all.filter(kind => narrator.should_interrupt(kind, :huge))
+    == of_patch + [Kind.wide_cloud]
+}
+
+test "once the body changes color, no cloud is told until a later drop" {
+  var narrator = guided("red")
+  narrator.note_drop(is_by_hand: false)
+  expect narrator.describe([passing("yellow")], huge) == "Turning yellow."
+
+  narrator.note_drop(is_by_hand: each(false, true))
+  expect narrator.describe([passing("yellow")], huge) == "Huge cloud, green."
 }

@@ -9,6 +9,7 @@ pub type Call =
   | release_drop
   | set_flow(u32)
   | set_swirl(Swirl)
+  | set_guidance(Bool)
   // `advance` is proved to do no more than a tick for each 10 ms.
   | tick
   | next_observation
@@ -22,6 +23,7 @@ fn answer(edit titration: Titration, call: Call) -> Answer {
     :release_drop => return :flag(titration.release_drop())
     :set_flow(rate) => titration.set_flow(rate)
     :set_swirl(swirl) => titration.set_swirl(swirl)
+    :set_guidance(is_on) => titration.set_guidance(is_on)
     :tick => titration.tick()
     :next_observation => if titration.next_observation() is some(heard) {
       return :heard(heard, heard.text())
@@ -50,9 +52,9 @@ spec fn look_alike(first: Titration, second: Titration) -> Bool {
     and first.is_settled() == second.is_settled()
 }
 
-// The cloud may show as well, but only to a student who asks about it.
+// The cloud may show as well, but only to a student who is guided or asks for its size.
 spec fn clouds_look_alike(first: Titration, second: Titration, call: Call) -> Bool {
-  if call is :cloud_size { first.cloud() == second.cloud() }
+  if first.narrator.guide.is_on or call is :cloud_size { first.cloud() == second.cloud() }
 }
 
 // The solutions have no say in what colors are called. If they look alike, they leave no trace in a

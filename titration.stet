@@ -137,7 +137,7 @@ spec fn Titration.is_burette_empty(self) -> Bool {
   (@burette.drops_released + 1) * @burette.drop_size > @burette.capacity
 }
 
-// Begins with the tap closed and the flask still.
+// Begins with the tap closed, the flask still and guidance off.
 export fn Titration.new(setup: Setup) -> Titration fails BadSetup {
   claim if succeeds {
     result.drops_released() == 0
@@ -169,6 +169,7 @@ export fn Titration.release_drop(edit self) -> Bool {
   claim @drops_released() == old @drops_released() + if result { 1 } else { 0 }
 
   drops = @burette.release(1)
+  if drops > 0 { @narrator.note_drop(is_by_hand: true) }
   @flask.add(volume_of(drops, @burette.drop_size))
   @narrator.watch(look(@burette, @flask, @curve, @chart), 0)
   drops == 1
@@ -184,6 +185,9 @@ export fn Titration.set_swirl(edit self, swirl: Swirl) {
 
   @swirl = swirl
 }
+
+// Switches guidance, which warns the student that the end point is near.
+export fn Titration.set_guidance(edit self, is_on: Bool) { @narrator.set_guidance(is_on) }
 
 // Lets time pass. The outcome is the same however the time is divided among calls.
 export fn Titration.advance(edit self, milliseconds: u32) {
@@ -240,6 +244,8 @@ export fn Titration.next_observation(edit self) -> Observation? {
       :burette_empty => heard.color == @flask_color() and @is_burette_empty()
       :lingering => heard.color == @patch_color() and heard.color != @flask_color()
       :faded => heard.color == @patch_color() and heard.color == @flask_color()
+      :wide_cloud => @cloud() == Cloud { size: :wide, color: heard.color }
+      :huge_cloud => @cloud() == Cloud { size: :huge, color: heard.color }
       :overtaken | :flash => true  // These are about the past.
     }
   }
@@ -250,7 +256,7 @@ export fn Titration.next_observation(edit self) -> Observation? {
   claim if old @narrator.is_empty_told { not tells_empty }
   claim if result is none and @is_burette_empty() { @narrator.is_empty_told }
 
-  @narrator.next(look(@burette, @flask, @curve, @chart))
+  @narrator.next(look(@burette, @flask, @curve, @chart), cloud_in(@flask, @curve, @chart))
 }
 
 // Returns true if the observation that's being spoken should be cut short for the next one. It
@@ -260,11 +266,11 @@ export fn Titration.should_interrupt(self, speaking: Kind) -> Bool {
   claim if speaking is :lasting | :overtaken | :burette_empty { not result }
 
   // A lasting change never waits for news of a passing color to finish.
-  claim if speaking is :turning | :flash | :lingering | :faded {
+  claim if speaking is not :lasting | :overtaken | :burette_empty {
     result or @narrator.next_change == @narrator.changes.size
   }
 
-  @narrator.should_interrupt(speaking)
+  @narrator.should_interrupt(speaking, @cloud_size())
 }
 
 // Returns the color that the body of the flask has now, whether or not it will last.
@@ -299,11 +305,12 @@ export fn Titration.pitches(self) -> Pitches {
 fn Titration.tick(edit self) {
   @flask.mix(@swirl)
   drops = @burette.run(tick_ms)
+  if drops > 0 { @narrator.note_drop(is_by_hand: false) }
   @flask.add(volume_of(drops, @burette.drop_size))
   @narrator.watch(look(@burette, @flask, @curve, @chart), tick_ms)
 }
 
-// This is all that the narrator ever learns of the chemistry.
+// This and the cloud are all that the narrator ever learns of the chemistry.
 fn look(burette: Burette, flask: Flask, curve: Curve, chart: Chart) -> Sight {
   claim if result.will_last {
     every dose in flask.mixed..=flask.added { chart.color_at(curve.ph_at(dose)) == result.flask }
@@ -320,17 +327,19 @@ fn look(burette: Burette, flask: Flask, curve: Curve, chart: Chart) -> Sight {
 }
 
 // This isn't part of `look`, since no tick needs it.
-fn Titration.cloud(self) -> Cloud {
-  body = @flask_color()
-  third = @chart.color_at(@curve.ph_at(@flask.huge_dose()))
+fn cloud_in(flask: Flask, curve: Curve, chart: Chart) -> Cloud {
+  body = chart.color_at(curve.ph_at(flask.mixed))
+  third = chart.color_at(curve.ph_at(flask.huge_dose()))
   if third != body { return Cloud { size: :huge, color: third } }
 
-  tenth = @chart.color_at(@curve.ph_at(@flask.wide_dose()))
+  tenth = chart.color_at(curve.ph_at(flask.wide_dose()))
   if tenth != body { return Cloud { size: :wide, color: tenth } }
 
-  patch = @chart.color_at(@curve.ph_at(@flask.patch_dose()))
+  patch = chart.color_at(curve.ph_at(flask.patch_dose()))
   Cloud { size: if patch != body { :patch } else { :nothing }, color: patch }
 }
+
+fn Titration.cloud(self) -> Cloud { cloud_in(@flask, @curve, @chart) }
 
 // Returns true if a tick would change nothing.
 fn Titration.is_at_rest(self) -> Bool {

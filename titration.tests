@@ -301,3 +301,73 @@ test "there's a cloud even if the patch has gone through its color and doesn't s
   _ = titration.release_drop()
   expect titration.cloud() == Cloud { size: :huge, color: "pink" } and titration.all_said() == ""
 }
+
+// Keeps time and speaks as the small caller does, and writes down all that's heard.
+type Student {
+  lab: Titration,
+  now_ms: Int = 0,
+  speech_ends_ms: Int = 0,
+  speaking: Kind = :flash,
+  heard: List<Text> = [],
+}
+
+fn guided_from(drops: Int, swirl: Swirl) -> Student {
+  var lab = vinegar_from(drops)
+  lab.set_swirl(swirl)
+  lab.set_guidance(true)
+  Student { lab }
+}
+
+fn Student.listen_until(edit self, end_ms: Int) {
+  while @now_ms < end_ms {
+    @lab.advance(20)
+    @now_ms += 20
+    is_busy = @now_ms < @speech_ends_ms
+    if is_busy and not @lab.should_interrupt(@speaking) { continue }
+
+    observation = @lab.next_observation() else continue
+    note = if is_busy { " (interrupting)" } else { "" }
+    @heard.push("{(F64(@now_ms) / 1000.0).to_fixed(2)} {observation.text()}{note}")
+    @speaking = observation.kind
+    @speech_ends_ms = @now_ms + 300 * observation.text().words().count()
+  }
+}
+
+test "each of the last drops by hand gets its own cloud" {
+  var student = guided_from(415, :gentle)
+  for end_ms in [4000, 8000, 30_000] {
+    expect student.lab.release_drop()
+    student.listen_until(end_ms)
+  }
+
+  expect student.heard == [
+    "0.02 Wide cloud, pink.",
+    "1.50 Patch lingering, pink.",
+    "2.40 Patch gone, still colorless.",
+    "4.02 Huge cloud, pink.",
+    "5.50 Patch lingering, pink.",
+    "6.74 Patch gone, still colorless.",
+    "8.02 Huge cloud, pink.",
+    "9.50 Patch lingering, pink.",
+    "9.70 Now faint pink, and it stays. (interrupting)",
+  ]
+}
+
+test "a cloud that has gone by the time speech is free isn't told" {
+  var lab = guided_from(410, :vigorous).lab
+  expect lab.release_drop()
+  expect lab.cloud_size() == :wide
+
+  lab.advance(1000)
+  expect lab.cloud_size() == :nothing and lab.all_said() == "Flashes pink."
+}
+
+test "trying an empty burette ends no pause" {
+  var lab = Titration.new(Setup { ..setup_for(acetic(0.0836)), burette_microliters: 20_850 })
+  lab.add_and_mix(416)
+  lab.set_guidance(true)
+  expect lab.release_drop()
+  expect lab.all_said() == "The burette is empty. Huge cloud, pink."
+  expect not lab.release_drop()
+  expect lab.cloud_size() == :huge and lab.all_said() == ""
+}

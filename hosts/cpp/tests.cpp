@@ -147,6 +147,27 @@ static void each_kind_comes_with_its_own_color_and_words() {
   EXPECT(says(overshot, Kind::turning, "faint pink", "Turning faint pink."));
 }
 
+static void guidance_tells_each_size_of_cloud() {
+  Titration lab(vinegar());
+  release_drops(lab, 495);
+  lab.advance(600'000);
+  EXPECT(lab.cloud_size() == CloudSize::none);
+
+  release_drops(lab, 1);
+  EXPECT(lab.cloud_size() == CloudSize::wide && !lab.should_interrupt(Kind::flash));
+  lab.set_guidance(true);
+  EXPECT(lab.should_interrupt(Kind::flash) && !lab.should_interrupt(Kind::wide_cloud));
+  EXPECT(says(lab, Kind::wide_cloud, "pink", "Wide cloud, pink."));
+
+  release_drops(lab, 1);
+  EXPECT(lab.should_interrupt(Kind::wide_cloud) && !lab.should_interrupt(Kind::huge_cloud));
+  EXPECT(says(lab, Kind::huge_cloud, "pink", "Huge cloud, pink."));
+
+  lab.set_guidance(false);
+  release_drops(lab, 1);
+  EXPECT(lab.cloud_size() == CloudSize::huge && !lab.next_observation());
+}
+
 // The burette holds twice what the sample needs, so the color comes when half of it has spread.
 static int ms_to_spread_half(Swirl swirl) {
   Titration lab(vinegar());
@@ -242,6 +263,7 @@ int main() {
   the_glassware_has_the_sizes_that_were_asked_for();
   the_end_point_interrupts_a_flash();
   each_kind_comes_with_its_own_color_and_words();
+  guidance_tells_each_size_of_cloud();
   each_swirl_mixes_at_its_own_speed();
   each_kind_of_solute_has_its_textbook_ph();
   every_indicator_colors_the_flask();

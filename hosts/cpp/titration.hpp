@@ -28,6 +28,8 @@ enum class Kind : titration_Kind {
   flash = titration_Kind_flash,
   lingering = titration_Kind_lingering,
   faded = titration_Kind_faded,
+  wide_cloud = titration_Kind_wide_cloud,
+  huge_cloud = titration_Kind_huge_cloud,
 };
 
 enum class CloudSize : titration_CloudSize {
@@ -168,6 +170,7 @@ class Titration {
   bool release_drop() { return titration_Titration_release_drop(&handle_); }
   void set_flow(uint32_t microliters_per_second) { titration_Titration_set_flow(&handle_, microliters_per_second); }
   void set_swirl(Swirl swirl) { titration_Titration_set_swirl(&handle_, titration_Swirl(swirl)); }
+  void set_guidance(bool is_on) { titration_Titration_set_guidance(&handle_, is_on); }
   void advance(uint32_t milliseconds) { titration_Titration_advance(&handle_, milliseconds); }
 
   std::optional<Observation> next_observation() {

@@ -4,7 +4,7 @@
 //   d  release a drop      f  open the tap fully     t  let it trickle    c  close it
 //   s  swirl gently        v  swirl vigorously       h  hold still
 //   r  read the burette    p  play the two tones     .  wait a second
-//   z  ask for the cloud's size
+//   g  switch guidance     z  ask for the cloud's size
 //
 // A number before a key repeats it, so "30." waits for half a minute.
 #include <algorithm>
@@ -55,6 +55,7 @@ class Lesson {
       case 'h': lab_.set_swirl(Swirl::still); break;
       case 'r': read_burette(); break;
       case 'p': play_tones(); break;
+      case 'g': switch_guidance(); break;
       case 'z': print("[size: " + name_of(lab_.cloud_size()) + "]"); break;
       case '.': for (int frame = 0; frame < 1000 / frame_ms; frame++) run_frame(); break;
       default: return false;
@@ -87,6 +88,12 @@ class Lesson {
     speech_ends_ms_ = now_ms_ + ms_per_word * (1 + std::ranges::count(observation.text, ' '));
   }
 
+  void switch_guidance() {
+    is_guided_ = !is_guided_;
+    lab_.set_guidance(is_guided_);
+    print(is_guided_ ? "[guidance on]" : "[guidance off]");
+  }
+
   void read_burette() const {
     char line[64];
     std::snprintf(line, sizeof line, "[%.2f mL in %u drops]", lab_.delivered_microliters() / 1000.0,
@@ -106,6 +113,7 @@ class Lesson {
   }
 
   Titration lab_{vinegar()};
+  bool is_guided_ = false;
   int64_t now_ms_ = 0;
   int64_t speech_ends_ms_ = 0;
   Kind speaking_ = Kind::flash;
@@ -125,7 +133,7 @@ int main() {
 
     for (; repeats > 0; repeats--) {
       if (lesson.press(key)) continue;
-      std::fputs("The keys are d, f, t, c, s, v, h, r, p, z and a period.\n", stderr);
+      std::fputs("The keys are d, f, t, c, s, v, h, r, p, g, z and a period.\n", stderr);
       return 2;
     }
   }
