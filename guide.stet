@@ -14,8 +14,12 @@ pub type Guide {
   pub readonly is_on: Bool = false,
 
   // The milliseconds that are left until each kind of news may be told again.
+  flash_pause: u16 = 0,
   wide_pause: u16 = 0,
   huge_pause: u16 = 0,
+
+  // True if the latest flash began during a pause.
+  is_flash_early: Bool = false,
 
   // True if no drop has fallen since the body changed color.
   awaits_drop: Bool = false,
@@ -26,6 +30,7 @@ pub fn Guide.new() -> Guide { Guide {} }
 pub fn Guide.set_on(edit self, is_on: Bool) { @is_on = is_on }
 
 pub fn Guide.watch(edit self, elapsed_ms: u16) {
+  @flash_pause = @flash_pause.saturating_sub(elapsed_ms)
   @wide_pause = @wide_pause.saturating_sub(elapsed_ms)
   @huge_pause = @huge_pause.saturating_sub(elapsed_ms)
 }
@@ -33,15 +38,22 @@ pub fn Guide.watch(edit self, elapsed_ms: u16) {
 // A drop that's released by hand gets its own news.
 pub fn Guide.note_drop(edit self, is_by_hand: Bool) {
   @awaits_drop = false
-  if is_by_hand { (@wide_pause, @huge_pause) = (0, 0) }
+  if is_by_hand { (@flash_pause, @wide_pause, @huge_pause) = (0, 0, 0) }
 }
 
 pub fn Guide.note_body_change(edit self) { @awaits_drop = true }
 
+pub fn Guide.note_flash_begun(edit self) { @is_flash_early = @flash_pause > 0 }
+
+pub fn Guide.note_flash_told(edit self) { @flash_pause = pause_ms }
+
 pub fn Guide.note_cloud_told(edit self, size: CloudSize) {
+  @flash_pause = pause_ms
   @wide_pause = pause_ms
   if size == :huge { @huge_pause = pause_ms }
 }
+
+pub fn Guide.silences_flash(self) -> Bool { @is_on and @is_flash_early }
 
 pub fn Guide.is_cloud_due(self, size: CloudSize) -> Bool {
   if not @is_on or @awaits_drop { return false }
@@ -54,4 +66,4 @@ pub fn Guide.is_cloud_due(self, size: CloudSize) -> Bool {
 }
 
 // Returns true if time alone may change what's due.
-pub fn Guide.is_timing(self) -> Bool { @wide_pause > 0 or @huge_pause > 0 }
+pub fn Guide.is_timing(self) -> Bool { @flash_pause > 0 or @wide_pause > 0 or @huge_pause > 0 }

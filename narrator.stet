@@ -73,15 +73,23 @@ pub type Narrator {
 
 pub fn Narrator.new(color: Str) -> Narrator { Narrator { changes: [color] } }
 
-pub fn Narrator.set_guidance(edit self, is_on: Bool) { @guide.set_on(is_on) }
+pub fn Narrator.set_guidance(edit self, is_on: Bool) {
+  @guide.set_on(is_on)
+  if @guide.silences_flash() { @flashes.discard_flash() }
+}
 
 // Call this when drops have fallen, and then call `watch`.
 pub fn Narrator.note_drop(edit self, is_by_hand: Bool) { @guide.note_drop(is_by_hand) }
 
 // Call this whenever time has passed, or the sight may have changed.
 pub fn Narrator.watch(edit self, sight: Sight, elapsed_ms: u16) {
+  was_showing = @flashes.is_showing
   @flashes.watch(if sight.patch == sight.flask { none } else { sight.patch }, elapsed_ms)
   @guide.watch(elapsed_ms)
+  if @flashes.is_showing and not was_showing {
+    @guide.note_flash_begun()
+    if @guide.silences_flash() { @flashes.discard_flash() }
+  }
 
   // A flash that has spread to the whole flask didn't fade, and is no longer the news.
   if sight.flask != @body_color() {
@@ -124,7 +132,10 @@ pub fn Narrator.next(edit self, sight: Sight, cloud: Cloud) -> Observation? {
   }
 
   match try @flashes.take_news() {
-    :flash(color) => Observation { kind: :flash, color }
+    :flash(color) => {
+      @guide.note_flash_told()
+      Observation { kind: :flash, color }
+    }
     :lingering => Observation { kind: :lingering, color: sight.patch }
     :faded => Observation { kind: :faded, color: sight.flask }
   }

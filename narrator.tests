@@ -180,3 +180,54 @@ test "once the body changes color, no cloud is told until a later drop" {
   narrator.note_drop(is_by_hand: each(false, true))
   expect narrator.describe([passing("yellow")], huge) == "Huge cloud, green."
 }
+
+const calm = passing("yellow")
+const flashing = patched(calm, "blue")
+
+// Returns a narrator that told a flash this long ago, which went at once.
+fn after_flash(elapsed_ms: u16, is_guided: Bool = true) -> Narrator {
+  var narrator = Narrator.new("yellow")
+  narrator.set_guidance(is_guided)
+  _ = narrator.describe([flashing])
+  narrator.watch(calm, elapsed_ms)
+  narrator
+}
+
+test "a flash that begins within five seconds of one that was told is never said" {
+  var early = after_flash(3999), on_time = after_flash(4000)
+  expect early.describe([flashing, calm]) == ""
+  expect on_time.describe([flashing, calm]) == "Flashes blue."
+}
+
+test "a flash that isn't said starts no pause" {
+  var narrator = after_flash(2000)
+  expect narrator.describe([flashing, calm]) == ""
+  expect narrator.describe([flashing]) == "Flashes blue."
+}
+
+test "a flash that isn't said replaces older news, and may still linger and go" {
+  var narrator = guided("yellow")
+  expect narrator.describe([flashing, flashing, flashing], wide)
+    == "Wide cloud, green. Patch lingering, blue."
+  expect narrator.describe([calm, flashing]) == ""
+  expect narrator.describe([flashing, flashing]) == "Patch lingering, blue."
+  expect narrator.describe([calm]) == "Patch gone, still yellow."
+}
+
+test "a drop by hand gets its own flash, but doesn't bring back one that was too early" {
+  var narrator = after_flash(0), late = after_flash(0)
+  narrator.note_drop(is_by_hand: true)
+  expect narrator.describe([flashing]) == "Flashes blue."
+
+  late.watch(flashing, 10)
+  late.note_drop(is_by_hand: true)
+  expect late.describe([flashing]) == ""
+}
+
+test "an early flash is said only if guidance is off for as long as it waits" {
+  (at_first, later) = (each(false, true), each(false, true))
+  var narrator = after_flash(0, is_guided: at_first)
+  narrator.watch(flashing, 10)
+  narrator.set_guidance(later)
+  expect narrator.describe([flashing]) == if at_first or later { "" } else { "Flashes blue." }
+}

@@ -371,3 +371,30 @@ test "trying an empty burette ends no pause" {
   expect not lab.release_drop()
   expect lab.cloud_size() == :huge and lab.all_said() == ""
 }
+
+test "at full flow, the clouds warn of the end point" {
+  var student = guided_from(0, :gentle)
+  student.lab.set_flow(500)
+  student.listen_until(60_000)
+  expect student.heard == [
+    "0.70 Flashes pink.",
+    "2.40 Patch lingering, pink.",
+    "36.00 Wide cloud, faint pink.",
+    "40.60 Huge cloud, pink.",
+    "42.44 Turning faint pink.",
+    "42.48 Now pink, and it stays. (interrupting)",
+  ]
+}
+
+test "at a drop a second, there's one flash and then the clouds" {
+  var student = guided_from(390, :gentle)
+  student.lab.set_flow(50)
+  student.listen_until(26_500)
+  expect student.heard == [
+    "1.00 Flashes pink.",
+    "6.50 Patch lingering, pink.",
+    "17.00 Wide cloud, faint pink.",
+    "22.00 Wide cloud, pink.",
+    "26.00 Huge cloud, pink.",
+  ]
+}
