@@ -7,8 +7,12 @@ pub type CloudSize = nothing | patch | wide | huge
 // If the size is `nothing`, the color is the body's.
 pub data Cloud { size: CloudSize, color: Str }
 
-// News isn't repeated for this long.
+// News of a flash or a cloud isn't repeated for this long.
 const pause_ms = 5000
+
+// The reminder to swirl comes once a patch is this old, and has a longer pause of its own.
+const stubborn_patch_ms = 3000
+const reminder_pause_ms = 10_000
 
 pub type Guide {
   pub readonly is_on: Bool = false,
@@ -17,6 +21,10 @@ pub type Guide {
   flash_pause: u16 = 0,
   wide_pause: u16 = 0,
   huge_pause: u16 = 0,
+  reminder_pause: u16 = 0,
+
+  // The milliseconds that are left until the latest patch is old enough for a reminder.
+  patch_wait: u16 = 0,
 
   // True if the latest flash began during a pause.
   is_flash_early: Bool = false,
@@ -33,6 +41,8 @@ pub fn Guide.watch(edit self, elapsed_ms: u16) {
   @flash_pause = @flash_pause.saturating_sub(elapsed_ms)
   @wide_pause = @wide_pause.saturating_sub(elapsed_ms)
   @huge_pause = @huge_pause.saturating_sub(elapsed_ms)
+  @reminder_pause = @reminder_pause.saturating_sub(elapsed_ms)
+  @patch_wait = @patch_wait.saturating_sub(elapsed_ms)
 }
 
 // A drop that's released by hand gets its own news.
@@ -43,7 +53,10 @@ pub fn Guide.note_drop(edit self, is_by_hand: Bool) {
 
 pub fn Guide.note_body_change(edit self) { @awaits_drop = true }
 
-pub fn Guide.note_flash_begun(edit self) { @is_flash_early = @flash_pause > 0 }
+pub fn Guide.note_flash_begun(edit self) {
+  @is_flash_early = @flash_pause > 0
+  @patch_wait = stubborn_patch_ms
+}
 
 pub fn Guide.note_flash_told(edit self) { @flash_pause = pause_ms }
 
@@ -52,6 +65,8 @@ pub fn Guide.note_cloud_told(edit self, size: CloudSize) {
   @wide_pause = pause_ms
   if size == :huge { @huge_pause = pause_ms }
 }
+
+pub fn Guide.note_reminder_told(edit self) { @reminder_pause = reminder_pause_ms }
 
 pub fn Guide.silences_flash(self) -> Bool { @is_on and @is_flash_early }
 
@@ -65,5 +80,11 @@ pub fn Guide.is_cloud_due(self, size: CloudSize) -> Bool {
   }
 }
 
+pub fn Guide.is_reminder_due(self, is_patch_showing: Bool, is_still: Bool) -> Bool {
+  @is_on and is_still and is_patch_showing and @patch_wait == 0 and @reminder_pause == 0
+}
+
 // Returns true if time alone may change what's due.
-pub fn Guide.is_timing(self) -> Bool { @flash_pause > 0 or @wide_pause > 0 or @huge_pause > 0 }
+pub fn Guide.is_timing(self) -> Bool {
+  @flash_pause > 0 or @wide_pause > 0 or @huge_pause > 0 or @reminder_pause > 0 or @patch_wait > 0
+}

@@ -39,6 +39,9 @@ pub type Kind =
   | wide_cloud
   // The same, for a third of the liquid.
   | huge_cloud
+  // The patch is slow to fade in a flask that's still. The color is the body's. It's told only with
+  // guidance.
+  | reminder
 
 pub data Observation { kind: Kind, color: Text }
 
@@ -54,6 +57,7 @@ export fn Observation.text(self) -> Text {
     :faded => "Patch gone, still {@color}."
     :wide_cloud => "Wide cloud, {@color}."
     :huge_cloud => "Huge cloud, {@color}."
+    :reminder => "Swirl the flask."
   }
 }
 
@@ -107,7 +111,7 @@ pub fn Narrator.watch(edit self, sight: Sight, elapsed_ms: u16) {
 }
 
 // Returns the most important thing that hasn't been said yet, worded for how the flask looks now.
-pub fn Narrator.next(edit self, sight: Sight, cloud: Cloud) -> Observation? {
+pub fn Narrator.next(edit self, sight: Sight, cloud: Cloud, is_still: Bool) -> Observation? {
   if @changes.get(@next_change) is some(color) {
     @next_change += 1
     is_current = @next_change == @changes.size and sight.will_last and sight.flask == color
@@ -131,13 +135,18 @@ pub fn Narrator.next(edit self, sight: Sight, cloud: Cloud) -> Observation? {
     return Observation { kind, color: cloud.color }
   }
 
-  match try @flashes.take_news() {
-    :flash(color) => {
+  match @flashes.take_news() {
+    some(:flash(color)) => {
       @guide.note_flash_told()
       Observation { kind: :flash, color }
     }
-    :lingering => Observation { kind: :lingering, color: sight.patch }
-    :faded => Observation { kind: :faded, color: sight.flask }
+    some(:lingering) => Observation { kind: :lingering, color: sight.patch }
+    some(:faded) => Observation { kind: :faded, color: sight.flask }
+    none if @guide.is_reminder_due(@flashes.is_showing, is_still) => {
+      @guide.note_reminder_told()
+      Observation { kind: :reminder, color: sight.flask }
+    }
+    none => none
   }
 }
 
@@ -151,7 +160,7 @@ pub fn Narrator.should_interrupt(self, speaking: Kind, size: CloudSize) -> Bool 
     :turning => has_change
     :huge_cloud => has_body_news
     :wide_cloud => has_body_news or (size == :huge and @guide.is_cloud_due(size))
-    :flash | :lingering | :faded => has_body_news or @guide.is_cloud_due(size)
+    :flash | :lingering | :faded | :reminder => has_body_news or @guide.is_cloud_due(size)
   }
 }
 

@@ -9,11 +9,19 @@ fn patched(sight: Sight, patch: Str) -> Sight { Sight { ..sight, patch } }
 const no_cloud = Cloud { size: :nothing, color: "" }
 
 // Shows the narrator each sight, a second apart, and then returns all that it has to say.
-fn Narrator.describe(edit self, sights: [Sight], cloud: Cloud = no_cloud) -> Text {
+fn Narrator.describe(
+  edit self,
+  sights: [Sight],
+  cloud: Cloud = no_cloud,
+  is_still: Bool = false,
+) -> Text {
   for sight in sights { @watch(sight, 1000) }
 
   var said = List<Text>()
-  while @next(sights[sights.size - 1], cloud) is some(observation) { said.push(observation.text()) }
+  while @next(sights[sights.size - 1], cloud, is_still) is some(observation) {
+    said.push(observation.text())
+  }
+
   said.join(" ")
 }
 
@@ -108,7 +116,8 @@ test "an empty burette comes with the color of the flask's body" {
   var narrator = Narrator.new("yellow")
   sight = Sight { ..patched(passing("yellow"), "blue"), is_burette_empty: true }
   narrator.watch(sight, 10)
-  expect narrator.next(sight, no_cloud) == Observation { kind: :burette_empty, color: "yellow" }
+  expect narrator.next(sight, no_cloud, is_still: false)
+    == Observation { kind: :burette_empty, color: "yellow" }
 }
 
 fn kinds_interrupted_by(sight: Sight) -> List<Kind> {
@@ -118,7 +127,7 @@ fn kinds_interrupted_by(sight: Sight) -> List<Kind> {
 }
 
 test "news of the whole flask interrupts only what's less important" {
-  lesser: List<Kind> = [:flash, :lingering, :faded, :wide_cloud, :huge_cloud]
+  lesser: List<Kind> = [:flash, :lingering, :faded, :wide_cloud, :huge_cloud, :reminder]
   expect kinds_interrupted_by(settled("blue")) == [Kind.turning] + lesser
   expect kinds_interrupted_by(passing("green")) == lesser
   expect kinds_interrupted_by(patched(settled("yellow"), "blue")).is_empty()
@@ -163,13 +172,13 @@ test "a cloud comes before a lingering patch or its end, which are still told" {
     == "Huge cloud, green. Patch gone, still yellow."
 }
 
-test "a cloud that's due interrupts news of the patch, and a smaller cloud" {
+test "a cloud that's due interrupts news of the patch, a smaller cloud and the reminder" {
   narrator = guided("yellow")
-  of_patch: List<Kind> = [:flash, :lingering, :faded]
   expect Kind.all.filter(kind => narrator.should_interrupt(kind, :patch)).is_empty()
-  expect Kind.all.filter(kind => narrator.should_interrupt(kind, :wide)) == of_patch
+  expect Kind.all.filter(kind => narrator.should_interrupt(kind, :wide))
+    == [:flash, :lingering, :faded, :reminder]
   expect Kind.all.filter(kind => narrator.should_interrupt(kind, :huge))
-    == of_patch + [Kind.wide_cloud]
+    == [:flash, :lingering, :faded, :wide_cloud, :reminder]
 }
 
 test "once the body changes color, no cloud is told until a later drop" {
@@ -230,4 +239,37 @@ test "an early flash is said only if guidance is off for as long as it waits" {
   narrator.watch(flashing, 10)
   narrator.set_guidance(later)
   expect narrator.describe([flashing]) == if at_first or later { "" } else { "Flashes blue." }
+}
+
+test "the reminder comes last, with the body's color, and interrupts nothing" {
+  var narrator = guided("yellow")
+  narrator.watch(flashing, 0)
+  narrator.watch(flashing, 3000)
+  expect Kind.all.filter(kind => narrator.should_interrupt(kind, :patch)).is_empty()
+  expect narrator.next(flashing, wide, is_still: true)?.kind == :wide_cloud
+  expect narrator.next(flashing, wide, is_still: true)?.kind == :lingering
+  expect narrator.next(flashing, wide, is_still: false) is none
+  expect narrator.next(flashing, wide, is_still: true)
+    == Observation { kind: :reminder, color: "yellow" }
+}
+
+test "a break in the patch starts the reminder's three seconds again" {
+  var narrator = guided("yellow")
+  expect narrator.describe([flashing, flashing, calm, flashing, flashing, flashing], is_still: true)
+    == "Patch lingering, blue."
+  expect narrator.describe([flashing], is_still: true) == "Swirl the flask."
+}
+
+test "the reminder counts the time before guidance, and outlasts a change of the body's color" {
+  var narrator = Narrator.new("yellow")
+  turned = patched(passing("green"), "blue")
+  expect narrator.describe([flashing, flashing, flashing, turned], is_still: true)
+    == "Turning green."
+
+  narrator.set_guidance(true)
+  expect narrator.describe([turned], is_still: true) == "Swirl the flask."
+
+  // Its pause isn't one of those that a drop by hand ends.
+  narrator.note_drop(is_by_hand: true)
+  expect narrator.describe([turned], is_still: true) == ""
 }

@@ -246,6 +246,8 @@ export fn Titration.next_observation(edit self) -> Observation? {
       :faded => heard.color == @patch_color() and heard.color == @flask_color()
       :wide_cloud => @cloud() == Cloud { size: :wide, color: heard.color }
       :huge_cloud => @cloud() == Cloud { size: :huge, color: heard.color }
+      :reminder =>
+        heard.color == @flask_color() and heard.color != @patch_color() and @swirl == :still
       :overtaken | :flash => true  // These are about the past.
     }
   }
@@ -256,7 +258,8 @@ export fn Titration.next_observation(edit self) -> Observation? {
   claim if old @narrator.is_empty_told { not tells_empty }
   claim if result is none and @is_burette_empty() { @narrator.is_empty_told }
 
-  @narrator.next(look(@burette, @flask, @curve, @chart), cloud_in(@flask, @curve, @chart))
+  sight = look(@burette, @flask, @curve, @chart)
+  @narrator.next(sight, cloud_in(@flask, @curve, @chart), is_still: @swirl == :still)
 }
 
 // Returns true if the observation that's being spoken should be cut short for the next one. It

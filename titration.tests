@@ -398,3 +398,30 @@ test "at a drop a second, there's one flash and then the clouds" {
     "26.00 Huge cloud, pink.",
   ]
 }
+
+test "a student who holds the flask still is reminded to swirl" {
+  var student = guided_from(400, :still)
+  expect student.lab.release_drop()
+  student.listen_until(60_000)
+  expect student.heard == [
+    "0.02 Flashes pink.",
+    "1.50 Patch lingering, pink.",
+    "3.00 Swirl the flask.",
+    "13.00 Swirl the flask.",
+    "17.20 Patch gone, still colorless.",
+  ]
+}
+
+test "a cloud is repeated until the body changes color" {
+  var student = guided_from(417, :still)
+  expect student.lab.release_drop() and student.lab.release_drop()
+  student.listen_until(60_000)
+  expect student.heard == [
+    "0.02 Huge cloud, pink.",
+    "1.50 Patch lingering, pink.",
+    "3.00 Swirl the flask.",
+    "5.02 Huge cloud, pink.",
+    "6.32 Turning faint pink.",
+    "10.04 Now pink, and it stays.",
+  ]
+}

@@ -168,6 +168,16 @@ static void guidance_tells_each_size_of_cloud() {
   EXPECT(lab.cloud_size() == CloudSize::huge && !lab.next_observation());
 }
 
+static void guidance_reminds_the_student_to_swirl() {
+  Titration lab(vinegar());
+  lab.set_guidance(true);
+  release_drops(lab, 10);
+  lab.advance(3000);
+  EXPECT(says(lab, Kind::lingering, "pink", "Patch lingering, pink."));
+  EXPECT(says(lab, Kind::reminder, "colorless", "Swirl the flask."));
+  EXPECT(lab.cloud_size() == CloudSize::patch && !lab.should_interrupt(Kind::reminder));
+}
+
 // The burette holds twice what the sample needs, so the color comes when half of it has spread.
 static int ms_to_spread_half(Swirl swirl) {
   Titration lab(vinegar());
@@ -264,6 +274,7 @@ int main() {
   the_end_point_interrupts_a_flash();
   each_kind_comes_with_its_own_color_and_words();
   guidance_tells_each_size_of_cloud();
+  guidance_reminds_the_student_to_swirl();
   each_swirl_mixes_at_its_own_speed();
   each_kind_of_solute_has_its_textbook_ph();
   every_indicator_colors_the_flask();

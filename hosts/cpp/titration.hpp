@@ -30,6 +30,7 @@ enum class Kind : titration_Kind {
   faded = titration_Kind_faded,
   wide_cloud = titration_Kind_wide_cloud,
   huge_cloud = titration_Kind_huge_cloud,
+  reminder = titration_Kind_reminder,
 };
 
 enum class CloudSize : titration_CloudSize {
