@@ -126,7 +126,9 @@ type HalfSeconds = Int where 1 <= it <= 24
 
 // In `attend`, speech is free twice a second. In `wait`, it's busy throughout.
 type Step = drop | flow(Tap) | swirl(Swirl) | guide(Bool) | wait(HalfSeconds) | attend(HalfSeconds)
-type Steps = List<Step> where it.size <= 24
+
+// Generated lists are mostly too short for one pause to meet another.
+type Steps = [Step; 24]
 
 // Each sample is this many drops from its end point, and the burette runs out soon after.
 table Lab.drops_to_go(self) -> u32 {
@@ -216,7 +218,7 @@ test "guidance follows its rules, and changes no drop, color or lasting change" 
   }
 
   opening: List<Step> = [:guide(is_on), :swirl(swirl), :drop]
-  for step in opening + steps {
+  for step in opening + steps[..] {
     perform(edit real, edit model, step)
     expect real.cloud_size() == model.size()
     expect Kind.all.all(kind => real.should_interrupt(kind) == model.should_interrupt(kind))

@@ -425,3 +425,34 @@ test "a cloud is repeated until the body changes color" {
     "10.04 Now pink, and it stays.",
   ]
 }
+
+test "the flashes' pause runs out in a flask that has finished mixing" {
+  var lab = guided_from(390, :vigorous).lab
+  expect lab.release_drop() and lab.all_said() == "Flashes pink."
+
+  lab.advance(4000)
+  expect lab.flask.is_mixed()
+
+  // The tap's first drop falls five seconds after the flash was told.
+  lab.advance(900)
+  lab.set_flow(500)
+  lab.advance(100)
+  expect lab.all_said() == "Flashes pink."
+}
+
+test "the reminder's pause runs out in a flask that has finished mixing" {
+  var lab = guided_from(417, :still).lab
+  expect lab.release_drop()
+  lab.advance(3000)
+  expect lab.all_said() == "Huge cloud, pink. Patch lingering, pink. Swirl the flask."
+
+  // The body changes color, so no news of the patch is left to keep the clock running.
+  lab.set_swirl(:vigorous)
+  lab.advance(7000)
+  expect lab.flask.is_mixed() and lab.all_said() == "Now faint pink, and it stays."
+
+  lab.set_swirl(:still)
+  expect lab.release_drop()
+  lab.advance(3000)
+  expect lab.all_said().ends_with("Swirl the flask.")
+}
