@@ -19,8 +19,8 @@ pub type Guide {
 
   // The milliseconds that are left until each kind of news may be told again.
   flash_pause: u16 = 0,
-  wide_pause: u16 = 0,
-  huge_pause: u16 = 0,
+  pub readonly wide_pause: u16 = 0,
+  pub readonly huge_pause: u16 = 0,
   reminder_pause: u16 = 0,
 
   // The milliseconds that are left until the latest patch is old enough for a reminder.
@@ -30,7 +30,7 @@ pub type Guide {
   is_flash_early: Bool = false,
 
   // True if no drop has fallen since the body changed color.
-  awaits_drop: Bool = false,
+  pub readonly awaits_drop: Bool = false,
 }
 
 pub fn Guide.new() -> Guide { Guide {} }

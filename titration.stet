@@ -102,6 +102,20 @@ pub type Titration {
   // **Any frame rate.** A key that's pressed between two ticks costs no time.
   claim every method except [advance] { @spare_ms == old @spare_ms }
 
+  // **Cloud first.** Only a change in the body's color makes clouds wait for a drop, and a later
+  // drop ends the wait.
+  claim every method except [advance] {
+    @narrator.guide.awaits_drop
+      == (@flask_color() != old @flask_color()
+        or (old @narrator.guide.awaits_drop and @flask.added == old @flask.added))
+  }
+
+  // **Cloud first.** Only speech can start a cloud's pause, or make it longer.
+  claim every method except [next_observation] {
+    @narrator.guide.wide_pause <= old @narrator.guide.wide_pause
+      and @narrator.guide.huge_pause <= old @narrator.guide.huge_pause
+  }
+
   // The narrator has seen the patch as it is now.
   claim @narrator.flashes.is_showing == (@patch_color() != @flask_color())
 
@@ -133,6 +147,25 @@ spec fn Titration.is_settled(self) -> Bool {
 
 spec fn Titration.patch_color(self) -> Str { @chart.color_at(@curve.ph_at(@flask.patch_dose())) }
 
+// Returns the color of one of this many parts, if it held all the titrant that hasn't spread.
+spec fn Titration.part_color(self, parts: u8) -> Str {
+  @chart.color_at(@curve.ph_at(@flask.mixed + (@flask.added - @flask.mixed) * parts))
+}
+
+spec fn Titration.has_huge_cloud(self) -> Bool { @part_color(3) != @flask_color() }
+
+spec fn Titration.has_wide_cloud(self) -> Bool {
+  not @has_huge_cloud() and @part_color(10) != @flask_color()
+}
+
+spec fn Titration.is_cloud_due(self) -> Bool {
+  guide = @narrator.guide
+  guide.is_on
+    and not guide.awaits_drop
+    and ((@has_huge_cloud() and guide.huge_pause == 0)
+      or (@has_wide_cloud() and guide.wide_pause == 0))
+}
+
 spec fn Titration.is_burette_empty(self) -> Bool {
   (@burette.drops_released + 1) * @burette.drop_size > @burette.capacity
 }
@@ -147,6 +180,13 @@ export fn Titration.new(setup: Setup) -> Titration fails BadSetup {
 
   // **Queued once.** The color that the flask begins with isn't a change.
   claim if succeeds { result.narrator.changes.size == 1 }
+
+  // **Cloud first.** Nothing holds the first cloud back.
+  claim if succeeds {
+    not result.narrator.guide.awaits_drop
+      and result.narrator.guide.wide_pause == 0
+      and result.narrator.guide.huge_pause == 0
+  }
 
   sample = Solution.new(setup.sample) catch problem { fail BadSetup.bad_sample(problem) }
   titrant = Solution.new(setup.titrant) catch problem { fail BadSetup.bad_titrant(problem) }
@@ -167,6 +207,9 @@ export fn Titration.release_drop(edit self) -> Bool {
   // **Whole drops.**
   claim result == (old @delivered_microliters() + @burette.drop_size <= @burette.capacity)
   claim @drops_released() == old @drops_released() + if result { 1 } else { 0 }
+
+  // With guidance, a drop by hand that leaves a cloud is news, whatever was said before.
+  claim if result and @narrator.guide.is_on and @cloud_size() is :wide | :huge { @is_cloud_due() }
 
   drops = @burette.release(1)
   if drops > 0 { @narrator.note_drop(is_by_hand: true) }
@@ -199,6 +242,10 @@ export fn Titration.advance(edit self, milliseconds: u32) {
   @spare_ms = u32(due % tick_ms)
   for done in 0..due / tick_ms {
     invariant @on_the_tick() == after_ticks((old self).on_the_tick(), done)
+    invariant @flask.added >= old @flask.added
+    invariant if (old self).is_settled() and @flask.added == old @flask.added {
+      @is_settled() and @narrator.changes == old @narrator.changes
+    }
 
     if @is_at_rest() {
       proof rest_goes_on((old self).on_the_tick(), self, done, due / tick_ms)
@@ -244,13 +291,28 @@ export fn Titration.next_observation(edit self) -> Observation? {
       :burette_empty => heard.color == @flask_color() and @is_burette_empty()
       :lingering => heard.color == @patch_color() and heard.color != @flask_color()
       :faded => heard.color == @patch_color() and heard.color == @flask_color()
-      :wide_cloud => @cloud() == Cloud { size: :wide, color: heard.color }
-      :huge_cloud => @cloud() == Cloud { size: :huge, color: heard.color }
+      :wide_cloud => heard.color == @part_color(10) and @has_wide_cloud()
+      :huge_cloud => heard.color == @part_color(3) and @has_huge_cloud()
       :reminder =>
         heard.color == @flask_color() and heard.color != @patch_color() and @swirl == :still
       :overtaken | :flash => true  // These are about the past.
     }
   }
+
+  // **Cloud first.** A cloud is told only if it's due, and then only greater news comes before it.
+  spec tells_cloud = result is some(heard) and heard.kind is :wide_cloud | :huge_cloud
+  claim if (old self).is_cloud_due() {
+    tells_cloud
+      or (result is some(heard) and heard.kind is :lasting | :overtaken | :turning | :burette_empty)
+  } else {
+    not tells_cloud
+  }
+
+  // A cloud pauses those of its size or smaller for five seconds, and other news pauses none.
+  spec tells_huge = result is some(heard) and heard.kind == :huge_cloud
+  claim @narrator.guide.wide_pause
+    == if tells_cloud { 5000 } else { old @narrator.guide.wide_pause }
+  claim @narrator.guide.huge_pause == if tells_huge { 5000 } else { old @narrator.guide.huge_pause }
 
   // An empty burette is told once, before speech falls silent.
   spec tells_empty = result is some(heard) and heard.kind == :burette_empty
@@ -273,6 +335,10 @@ export fn Titration.should_interrupt(self, speaking: Kind) -> Bool {
     result or @narrator.next_change == @narrator.changes.size
   }
 
+  // **Cloud first.**
+  claim if @is_cloud_due() and speaking is :flash | :lingering | :faded | :reminder { result }
+  claim if @is_cloud_due() and @has_huge_cloud() and speaking == :wide_cloud { result }
+
   @narrator.should_interrupt(speaking, @cloud_size())
 }
 
@@ -285,7 +351,17 @@ export fn Titration.flask_color(self) -> Str {
 }
 
 // Returns how far the color of the drops reaches now, whether or not guidance is on.
-export fn Titration.cloud_size(self) -> CloudSize { @cloud().size }
+export fn Titration.cloud_size(self) -> CloudSize {
+  claim match result {
+    :huge => @has_huge_cloud()
+    :wide => @has_wide_cloud()
+    :patch => not @has_huge_cloud() and not @has_wide_cloud() and @part_color(100) != @flask_color()
+    :nothing =>
+      not @has_huge_cloud() and not @has_wide_cloud() and @part_color(100) == @flask_color()
+  }
+
+  @cloud().size
+}
 
 export fn Titration.drops_released(self) -> u32 { @burette.drops_released }
 
@@ -306,6 +382,10 @@ export fn Titration.pitches(self) -> Pitches {
 }
 
 fn Titration.tick(edit self) {
+  // A cloud's pause runs down in real time, whether guidance is on or off.
+  claim @narrator.guide.wide_pause == max(Int(old @narrator.guide.wide_pause) - 10, 0)
+  claim @narrator.guide.huge_pause == max(Int(old @narrator.guide.huge_pause) - 10, 0)
+
   @flask.mix(@swirl)
   drops = @burette.run(tick_ms)
   if drops > 0 { @narrator.note_drop(is_by_hand: false) }
