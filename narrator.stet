@@ -167,6 +167,10 @@ pub fn Narrator.should_interrupt(self, speaking: Kind, size: CloudSize) -> Bool 
 // Returns true if time alone may change what there is to say.
 pub fn Narrator.is_timing(self) -> Bool { @flashes.is_timing() or @guide.is_timing() }
 
+pub spec fn Narrator.differs_only_in_guide(self, other: Narrator) -> Bool {
+  self == Narrator { ..other, guide: @guide }
+}
+
 pub fn Narrator.lasting_color(self) -> Str { @changes[@changes.size - 1] }
 
 fn Narrator.body_color(self) -> Str {

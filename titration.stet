@@ -4,7 +4,7 @@
 // A panic would abort the tutor's program.
 must not panic
 
-part secrecy, timing
+part neutrality, secrecy, timing
 
 import ./burette { Burette, DropSize, Microliters, nanoliters_per_microliter }
 import ./chart { BadColors, Chart, Indicator, Swatch }
@@ -116,6 +116,9 @@ pub type Titration {
       and @narrator.guide.huge_pause <= old @narrator.guide.huge_pause
   }
 
+  // Guidance never switches itself.
+  claim every method except [set_guidance] { @narrator.guide.is_on == old @narrator.guide.is_on }
+
   // The narrator has seen the patch as it is now.
   claim @narrator.flashes.is_showing == (@patch_color() != @flask_color())
 
@@ -181,6 +184,8 @@ export fn Titration.new(setup: Setup) -> Titration fails BadSetup {
   // **Queued once.** The color that the flask begins with isn't a change.
   claim if succeeds { result.narrator.changes.size == 1 }
 
+  claim if succeeds { not result.narrator.guide.is_on }
+
   // **Cloud first.** Nothing holds the first cloud back.
   claim if succeeds {
     not result.narrator.guide.awaits_drop
@@ -230,7 +235,11 @@ export fn Titration.set_swirl(edit self, swirl: Swirl) {
 }
 
 // Switches guidance, which warns the student that the end point is near.
-export fn Titration.set_guidance(edit self, is_on: Bool) { @narrator.set_guidance(is_on) }
+export fn Titration.set_guidance(edit self, is_on: Bool) {
+  claim @narrator.guide.is_on == is_on
+
+  @narrator.set_guidance(is_on)
+}
 
 // Lets time pass. The outcome is the same however the time is divided among calls.
 export fn Titration.advance(edit self, milliseconds: u32) {
@@ -313,6 +322,10 @@ export fn Titration.next_observation(edit self) -> Observation? {
   claim @narrator.guide.wide_pause
     == if tells_cloud { 5000 } else { old @narrator.guide.wide_pause }
   claim @narrator.guide.huge_pause == if tells_huge { 5000 } else { old @narrator.guide.huge_pause }
+
+  claim if result is some(heard) and heard.kind is :wide_cloud | :huge_cloud | :reminder {
+    @narrator.guide.is_on
+  }
 
   // An empty burette is told once, before speech falls silent.
   spec tells_empty = result is some(heard) and heard.kind == :burette_empty
