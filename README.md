@@ -20,6 +20,42 @@ It's for practice, and not for exams. The unknown concentration is kept from the
      59.7 s  Now faint pink, and it stays. (interrupting)
      62.0 s  [20.90 mL in 418 drops]
 
+## Hear the end point coming
+A sighted student sees the cloud of color grow, and slows down. Guidance gives the same warning. It tells of large clouds, leaves out most flashes, and reminds a student who isn't swirling. It's off at first, and the small caller's `g` switches it.
+
+    echo 'g s f 37. t 47. c z 4. r d 4. r' | dist/tutor
+
+      0.0 s  The flask is colorless.
+      0.0 s  [guidance on]
+      0.7 s  Flashes pink.
+      2.4 s  Patch lingering, pink.
+     36.0 s  Wide cloud, faint pink.
+     38.9 s  Patch gone, still colorless.
+     41.0 s  Flashes pink.
+     46.0 s  Flashes pink.
+     51.0 s  Flashes pink.
+     56.0 s  Flashes pink.
+     61.0 s  Flashes pink.
+     63.5 s  Patch lingering, pink.
+     74.0 s  Wide cloud, faint pink.
+     79.0 s  Wide cloud, pink.
+     83.0 s  Huge cloud, pink.
+     84.0 s  [size: huge]
+     86.9 s  Patch gone, still colorless.
+     88.0 s  [20.85 mL in 417 drops]
+     88.0 s  Huge cloud, pink. (interrupting)
+     89.5 s  Patch lingering, pink.
+     89.7 s  Now faint pink, and it stays. (interrupting)
+     92.0 s  [20.90 mL in 418 drops]
+
+| The student hears | It means | What to do |
+|-|-|-|
+| Wide cloud | The drops have colored a tenth of the liquid, so the end point is getting near | Slow down. Turn a full flow down to a trickle. If it's already a trickle, be ready to close the tap, or go on by single drops |
+| Huge cloud | They've colored a third, so the end point may be only a drop or two away | Close the tap at once, and swirl until the patch has gone or the color stays. Then add one drop at a time, and wait in the same way after each |
+| Swirl the flask | Titrant is gathering in one place, and may be hiding the end point | Swirl before adding more |
+
+[NOTES.md](NOTES.md) has the exact rules.
+
 ## Call it
 Include [hosts/cpp/titration.hpp](hosts/cpp/titration.hpp), and link as above.
 
@@ -54,12 +90,12 @@ int main() {
 ```
 
 A real program does this in each frame, as `run_frame` does in tutor.cpp:
-1. Pass on the student's keys, by `release_drop`, `set_flow` and `set_swirl`.
+1. Pass on the student's keys, by `release_drop`, `set_flow`, `set_swirl` and `set_guidance`.
 2. Call `advance` with the milliseconds that have passed.
 3. If speech is free, or `should_interrupt` is true of the kind that's being spoken, speak `next_observation` at once. Don't keep a queue of your own, since each is worded for its moment.
 4. Play `pitches`, which are in hertz. pH 7 is 440, and four units of pH are an octave.
 
-`flask_color` and `delivered_microliters` answer the student's questions at any time.
+`flask_color` and `delivered_microliters` answer the student's questions at any time. So does `cloud_size`, which is `huge`, `wide`, `patch` or `none` (`nothing` in C and Stet). It can drive a tone, with or without guidance.
 
 Give each indicator's colors as the flask would look against white paper. The flask is called by the name of the nearest color in the palette, so list the shades in between too, such as green for an indicator that goes from yellow to blue. Leave out colors that the lesson can't show, since a blend may happen to be nearest to one.
 
@@ -71,9 +107,14 @@ These are the observations, most important first. For another language, build yo
 | overtaken | Earlier, it was all green. | It waits |
 | turning | Turning green. | Newer news of the whole flask replaces it |
 | burette_empty | The burette is empty. | It waits |
-| flash | Flashes pink. | It's dropped after 1.5 s, or for newer news |
+| huge_cloud | Huge cloud, pink. | It's told only if it's still there |
+| wide_cloud | Wide cloud, pink. | It's told only if it's still there |
+| flash | Flashes pink. | It's dropped after 1.5 s, or for newer news or a cloud |
 | lingering | Patch lingering, pink. | Newer news replaces it |
 | faded | Patch gone, still colorless. | It's dropped after 10 s, or for newer news |
+| reminder | Swirl the flask. | It's told only if it's still needed |
+
+The clouds and the reminder are told only with guidance.
 
 The solutions are ideal and at 25 °C, with no carbon dioxide from the air. Indicators don't affect the pH, or pale as they're diluted. The mixing times are plausible, and weren't measured.
 
@@ -83,7 +124,10 @@ The solutions are ideal and at 25 °C, with no carbon dioxide from the air. Indi
 - When the flask has changed color, that's queued as soon as mixing has no other color to pass through, even while drops are falling. Nothing more is queued until the color has changed again. The flask is looked at every 10 ms and after each `release_drop`, so a color that comes and goes in between isn't seen.
 - A lasting change leaves the queue only by being returned. They're returned once each, oldest first and before anything else. You're never told to interrupt one, and always told to interrupt news of a passing color for one.
 - `lasting`, `turning`, `burette_empty` and `faded` come with the color that the flask's body has now, and `lingering` with the patch's. A patch is said to linger only while it shows, and to have gone only when it has. An empty burette is told once, only if it's empty, and before `next_observation` runs out of things to say.
-- Observations tell no more about the solutions than the flask shows ([secrecy.stet](secrecy.stet)). Give the same lesson with another sample, amount of sample or titrant. Every observation and interruption is the same for as long as the two agree on the color of the body, the color of the patch and whether the body's will last. The drop at which the color changes still gives the concentration, as it's meant to, and so can the time that a patch takes to fade. This doesn't cover the pitches, and a new call has to be added to that file's list.
+- A cloud that's told is there at that moment, with that size and color, and `cloud_size` is the size that's there. The reminder is told only to a still flask whose patch shows, and comes with the body's color.
+- A cloud is told only when it's due. Then only news of the whole flask or the burette comes before it, and you're told to interrupt news of the patch or the reminder for it, or a wide cloud for a huge one. With guidance on, a cloud is held back only for 5 s after one of its size or larger was told, or from a change in the body's color until a later drop. One that follows a drop by hand is always due.
+- Guidance changes no drop or color, and the same lasting changes are queued, however it's switched and whenever speech is free ([neutrality.stet](neutrality.stet)). It's off until you switch it. While it's off, no cloud or reminder is told, and its times have no effect.
+- Observations and the size tell no more about the solutions than the flask shows ([secrecy.stet](secrecy.stet)). Give the same lesson with another sample, amount of sample or titrant. Every observation, interruption and size is the same for as long as the two agree on the color of the body, the color of the patch and whether the body's will last. While guidance is on, or when the size is asked for, they have to agree on the cloud's size and color too. The drop at which the color changes still gives the concentration, as it's meant to, and so can the time that a patch takes to fade. This doesn't cover the pitches, and a new call has to be added to that file's list.
 - The frame rate changes nothing ([timing.stet](timing.stet)). Two calls of `advance` leave everything as one call for their total would. It has the effect of running every step of 10 ms, even when it skips idle ones, and no other call loses the remainder.
 - No call panics, unless memory runs out.
 
@@ -97,4 +141,6 @@ The C interface stops a call that's given an invalid enum or text that isn't UTF
 - When drops fall from an open tap, how fast they mix, and which setups are refused.
 - The pitches, and that they tell nothing finer than a tenth of a pH.
 - The wording, that it holds no numbers, the color of a flash, and when news of a passing color comes and goes stale.
-- The C++ wrapper and the caller, by test/hosts.sh. It tries each kind of observation, swirl and solute, and that the caller tells every waiting change before it quits.
+- Which flashes guidance leaves out, when the reminder is due, and that a cloud or the reminder interrupts nothing else. [guidance.tests](guidance.tests) checks all the rules of guidance against a plain model.
+- That a lesson without guidance sounds as it did before there was any.
+- The C++ wrapper and the caller, by test/hosts.sh. It tries each kind of observation, size, swirl and solute, and that the caller tells every waiting change before it quits.

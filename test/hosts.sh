@@ -17,6 +17,12 @@ compile tutor
 echo 's f 40. c 5. r 16d 9. d 4. d p 4. r' | dist/tutor > dist/lesson.txt
 diff hosts/cpp/lesson.txt dist/lesson.txt
 
+echo 'g s f 37. t 47. c z 4. r d 4. r' | dist/tutor > dist/guided_lesson.txt
+diff hosts/cpp/guided_lesson.txt dist/guided_lesson.txt
+
+# Guidance that's switched off again leaves no trace.
+echo '2g s f 40. c 5. r 16d 9. d 4. d p 4. r' | dist/tutor | grep -v guidance | diff hosts/cpp/lesson.txt -
+
 sizes=$(echo 'v 300d 9. d z 99d 9. d z 9d 9. d z 5d 9. d z' | dist/tutor | grep -o '\[size.*' | tr -d '\n')
 [ "$sizes" = '[size: none][size: patch][size: wide][size: huge]' ]
 
