@@ -334,7 +334,15 @@ export fn Titration.next_observation(edit self) -> Observation? {
   claim if result is none and @is_burette_empty() { @narrator.is_empty_told }
 
   sight = look(@burette, @flask, @curve, @chart)
-  @narrator.next(sight, cloud_in(@flask, @curve, @chart), is_still: @swirl == :still)
+
+  // Only guidance tells of clouds, so no other lesson pays for working one out in each frame.
+  cloud = if @narrator.guide.is_on {
+    cloud_in(@flask, @curve, @chart)
+  } else {
+    Cloud { size: :nothing, color: sight.flask }
+  }
+
+  @narrator.next(sight, cloud, is_still: @swirl == :still)
 }
 
 // Returns true if the observation that's being spoken should be cut short for the next one. It
@@ -352,7 +360,7 @@ export fn Titration.should_interrupt(self, speaking: Kind) -> Bool {
   claim if @is_cloud_due() and speaking is :flash | :lingering | :faded | :reminder { result }
   claim if @is_cloud_due() and @has_huge_cloud() and speaking == :wide_cloud { result }
 
-  @narrator.should_interrupt(speaking, @cloud_size())
+  @narrator.should_interrupt(speaking, if @narrator.guide.is_on { @cloud_size() } else { :nothing })
 }
 
 // Returns the color that the body of the flask has now, whether or not it will last.
