@@ -1,19 +1,20 @@
 # Notes
 
 ## Open questions
-- **Is a drop "later" if it falls from the tap in the same 10 ms as the body changes color?** Here it isn't, so clouds wait for the next drop. A flash that begins in that step isn't told either.
-- **What if guidance is switched while a flash is waiting?** Here a flash that began in a 5-second pause is dropped if guidance is on at any moment before it's told. Switching guidance off doesn't bring it back.
-- **Does a drop by hand end the pauses while guidance is off?** Here it does, since their times count either way.
+The ticket asks for a repeat word for word. In two cases that would break a rule that must always hold, so the rule is kept.
+- **What's the repeat of "Now faint pink, and it stays." once more drops have undone it, or are about to?** Those words would break rule 2. Here it's "Earlier, it was all faint pink.", as it is when that news is told late.
+- **What's the repeat of a cloud that has gone, or has another size or color?** Its words would break rule 7, so here there's nothing to repeat. Swirling shrinks a cloud quickly, so a student who missed one will often get nothing. Should there be new words for that, such as "Earlier, a huge cloud, pink."?
 
 ## Rules that must always hold
 1. The volume delivered is exactly the whole drops that fell, and all of it is in the flask.
 2. I'm never told that a color is staying if swirling would take it away.
-3. I hear of every lasting change, once and in order, however far speech falls behind.
+3. I hear of every lasting change, once and in order, however far speech falls behind. A repeat that I asked for doesn't count as hearing it twice.
 4. The size, and all that's said, tell no more about the unknown than there is to see, which includes the cloud's size and color. The timing of the words may hint at it, and so may the pitch, in its steps of 0.1 pH. Nothing is random.
 5. The color changes at the drop where it would at a real bench, and doesn't flicker between two names.
 6. What happens doesn't depend on how often the program updates the simulation.
 7. A cloud that I'm told of is there at that moment, with that size and color. One that's due is never passed over for lesser news.
 8. Guidance changes no drop, color or lasting change, whatever the frame rate. If it's never switched on, I hear exactly what I would from a library without it.
+9. Asking for a repeat changes nothing else. The drops, the colors and the news that's due are just as if I hadn't asked.
 
 ## Other rules
 - The patch is a hundredth of the liquid. About two thirds of its titrant spreads in 10 s if the flask is still, 0.6 s if it's swirled gently and 0.3 s if vigorously.
@@ -31,8 +32,17 @@
 ### Guidance
 It's off at first, and can be switched at any time. All but the size apply only while it's on, but their times count whether it was on or off.
 - **Size.** A tenth and a third of the liquid are worked out as the patch is. If the third's color differs from the body's, there's a huge cloud of that color. Otherwise, if the tenth's differs, there's a wide one. Otherwise the size is patch if the patch shows, or else none.
-- **Clouds.** One that has gone by the time speech is free isn't told. One isn't due if one of its size or larger was told less than 5 s ago. Once the body changes color, none is due until a later drop falls.
+- **Clouds.** One that has gone by the time speech is free isn't told. One isn't due if one of its size or larger was told less than 5 s ago. Once the body changes color, none is due until a later drop falls. A drop in the same 10 ms as that change isn't a later drop.
 - **Order.** A cloud that's due comes after the empty burette, and before news of the patch. Telling it discards a waiting flash, but not "lingering" or "gone". It interrupts news of the patch and the reminder, and a huge cloud interrupts a wide one. A lasting change or "Turning" interrupts a cloud or the reminder.
-- **Fewer flashes.** A flash that begins less than 5 s after a flash or a cloud was told is never said. It still replaces older news of the patch, and may still linger and go.
-- **Single drops.** A drop released by hand ends all these 5-second pauses. Trying an empty burette ends none.
+- **Fewer flashes.** A flash that begins less than 5 s after a flash or a cloud was told is never said. It's dropped if guidance is on at any moment while it waits, and switching guidance off doesn't bring it back. It still replaces older news of the patch, and may still linger and go.
+- **Single drops.** A drop released by hand ends all these 5-second pauses, even while guidance is off. Trying an empty burette ends none.
 - **The reminder** to swirl is due while the flask is still and the patch has shown for at least 3 s without a break, unless it was told less than 10 s ago. It comes last, and interrupts nothing.
+
+### The repeat
+It can be asked for at any time and as often as the student likes, with guidance on or off.
+- It's the observation that the program was given last, of any kind, with the same kind, color and words, whether or not speech got to its end. There's none until one has been given, and asking for news when there's none leaves it as it was.
+- A `lasting` change is repeated as `overtaken` unless the flask has that color now and swirling can't undo it (rule 2).
+- A cloud is repeated only while there's one of that size and color, and otherwise the answer is none (rule 7). If such a cloud comes back before other news is told, so does the repeat.
+- Every other kind is repeated as it was, even if the flask has moved on, and so is a cloud or the reminder after guidance is switched off.
+- A repeat isn't news. It takes nothing that's waiting, and starts and ends no pause.
+- The small caller's `a` speaks it at once, in place of whatever is being spoken. It takes the usual time, and news interrupts it as it would any observation of its kind. If there's none, the caller prints "[nothing to repeat]", and speech goes on.
