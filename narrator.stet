@@ -19,6 +19,8 @@ pub data Sight {
   is_burette_empty: Bool,
 }
 
+fn Sight.stays(self, color: Str) -> Bool { @will_last and @flask == color }
+
 // Add a new kind at the end, since C knows each by its position.
 pub type Kind =
   // The whole flask has changed to this color, and swirling won't take it away.
@@ -73,6 +75,7 @@ pub type Narrator {
   pub readonly is_empty_told: Bool = false,
   pub readonly flashes: Flashes = Flashes.new(),
   pub readonly guide: Guide = Guide.new(),
+  pub readonly last_told: Observation? = none,
 } where 1 <= next_change <= changes.size
 
 pub fn Narrator.new(color: Str) -> Narrator { Narrator { changes: [color] } }
@@ -112,9 +115,27 @@ pub fn Narrator.watch(edit self, sight: Sight, elapsed_ms: u16) {
 
 // Returns the most important thing that hasn't been said yet, worded for how the flask looks now.
 pub fn Narrator.next(edit self, sight: Sight, cloud: Cloud, is_still: Bool) -> Observation? {
+  news = try @take_news(sight, cloud, is_still)
+  @last_told = news
+  news
+}
+
+// Returns what was told last, but never says that a color stays, or that a cloud is there, once
+// that's no longer so.
+pub fn Narrator.repeat(self, sight: Sight, cloud: Cloud) -> Observation? {
+  told = try @last_told
+  match told.kind {
+    :lasting if not sight.stays(told.color) => Observation { ..told, kind: :overtaken }
+    :wide_cloud if cloud.size != :wide or cloud.color != told.color => none
+    :huge_cloud if cloud.size != :huge or cloud.color != told.color => none
+    else => told
+  }
+}
+
+fn Narrator.take_news(edit self, sight: Sight, cloud: Cloud, is_still: Bool) -> Observation? {
   if @changes.get(@next_change) is some(color) {
     @next_change += 1
-    is_current = @next_change == @changes.size and sight.will_last and sight.flask == color
+    is_current = @next_change == @changes.size and sight.stays(color)
     return Observation { kind: if is_current { :lasting } else { :overtaken }, color }
   }
 

@@ -13,6 +13,7 @@ pub type Call =
   // `advance` is proved to do no more than a tick for each 10 ms.
   | tick
   | next_observation
+  | repeat_observation
   | should_interrupt(Kind)
   | cloud_size
 
@@ -26,6 +27,9 @@ fn answer(edit titration: Titration, call: Call) -> Answer {
     :set_guidance(is_on) => titration.set_guidance(is_on)
     :tick => titration.tick()
     :next_observation => if titration.next_observation() is some(heard) {
+      return :heard(heard, heard.text())
+    }
+    :repeat_observation => if titration.repeat_observation() is some(heard) {
       return :heard(heard, heard.text())
     }
     :should_interrupt(kind) => return :flag(titration.should_interrupt(kind))
@@ -52,9 +56,15 @@ spec fn look_alike(first: Titration, second: Titration) -> Bool {
     and first.is_settled() == second.is_settled()
 }
 
-// The cloud may show as well, but only to a student who is guided or asks for its size.
+// The cloud may show as well, but only to a student who is guided, asks for its size or asks to
+// hear of it again.
 spec fn clouds_look_alike(first: Titration, second: Titration, call: Call) -> Bool {
-  if first.narrator.guide.is_on or call is :cloud_size { first.cloud() == second.cloud() }
+  repeats_cloud = call is :repeat_observation
+    and first.narrator.last_told is some(told)
+    and told.kind is :wide_cloud | :huge_cloud
+  if first.narrator.guide.is_on or call is :cloud_size or repeats_cloud {
+    first.cloud() == second.cloud()
+  }
 }
 
 // The solutions have no say in what colors are called. If they look alike, they leave no trace in a

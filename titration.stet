@@ -266,7 +266,7 @@ export fn Titration.advance(edit self, milliseconds: u32) {
 }
 
 // Returns the most important thing that hasn't been said, or none. Call it whenever speech is free,
-// and speak the result at once, since it's worded for this moment and won't be returned again.
+// and speak the result at once, since it's worded for this moment and won't be news again.
 export fn Titration.next_observation(edit self) -> Observation? {
   // **No false end point.**
   claim if result is some(heard) and heard.kind == :lasting {
@@ -343,6 +343,13 @@ export fn Titration.next_observation(edit self) -> Observation? {
   }
 
   @narrator.next(sight, cloud, is_still: @swirl == :still)
+}
+
+// Returns the last observation again, for a student who missed it, or none if there hasn't been
+// one. Speak it at once. A lasting change that more drops have undone, or are about to, comes back
+// as `overtaken`. A cloud that's no longer there, with that size and color, gives none.
+export fn Titration.repeat_observation(self) -> Observation? {
+  @narrator.repeat(look(@burette, @flask, @curve, @chart), @cloud())
 }
 
 // Returns true if the observation that's being spoken should be cut short for the next one. It

@@ -311,26 +311,37 @@ type Student {
   heard: List<Text> = [],
 }
 
-fn guided_from(drops: Int, swirl: Swirl) -> Student {
+fn unguided_from(drops: Int, swirl: Swirl) -> Student {
   var lab = vinegar_from(drops)
   lab.set_swirl(swirl)
-  lab.set_guidance(true)
   Student { lab }
+}
+
+fn guided_from(drops: Int, swirl: Swirl) -> Student {
+  var student = unguided_from(drops, swirl)
+  student.lab.set_guidance(true)
+  student
 }
 
 fn Student.listen_until(edit self, end_ms: Int) {
   while @now_ms < end_ms {
     @lab.advance(20)
     @now_ms += 20
-    is_busy = @now_ms < @speech_ends_ms
-    if is_busy and not @lab.should_interrupt(@speaking) { continue }
-
-    observation = @lab.next_observation() else continue
-    note = if is_busy { " (interrupting)" } else { "" }
-    @heard.push("{(F64(@now_ms) / 1000.0).to_fixed(2)} {observation.text()}{note}")
-    @speaking = observation.kind
-    @speech_ends_ms = @now_ms + 300 * observation.text().words().count()
+    if @now_ms < @speech_ends_ms and not @lab.should_interrupt(@speaking) { continue }
+    if @lab.next_observation() is some(observation) { @hear(observation) }
   }
+}
+
+fn Student.ask_again_at(edit self, at_ms: Int) {
+  @listen_until(at_ms)
+  if @lab.repeat_observation() is some(observation) { @hear(observation) }
+}
+
+fn Student.hear(edit self, observation: Observation) {
+  note = if @now_ms < @speech_ends_ms { " (interrupting)" } else { "" }
+  @heard.push("{(F64(@now_ms) / 1000.0).to_fixed(2)} {observation.text()}{note}")
+  @speaking = observation.kind
+  @speech_ends_ms = @now_ms + 300 * observation.text().words().count()
 }
 
 test "each of the last drops by hand gets its own cloud" {
@@ -455,4 +466,124 @@ test "the reminder's pause runs out in a flask that has finished mixing" {
   expect lab.release_drop()
   lab.advance(3000)
   expect lab.all_said().ends_with("Swirl the flask.")
+}
+
+const pink_flash = Observation { kind: :flash, color: "pink" }
+
+test "there's nothing to repeat until something has been told" {
+  var lab = Titration.new(setup_for(acetic(0.0836)))
+  expect lab.repeat_observation() is none
+
+  for _ in 0..10 { expect lab.release_drop() }
+  expect lab.repeat_observation() is none
+  expect lab.next_observation() == pink_flash and lab.repeat_observation() == pink_flash
+}
+
+test "a flash can be repeated long afterward, and more than once" {
+  var student = unguided_from(410, :vigorous)
+  expect student.lab.release_drop()
+  student.ask_again_at(60_000)
+  student.ask_again_at(61_000)
+  student.listen_until(120_000)
+  expect student.heard == ["0.02 Flashes pink.", "60.00 Flashes pink.", "61.00 Flashes pink."]
+}
+
+test "the end point can be repeated, even while it's being spoken" {
+  var student = unguided_from(417, :gentle)
+  expect student.lab.release_drop()
+  student.ask_again_at(2000)
+  student.ask_again_at(60_000)
+  student.listen_until(120_000)
+  expect student.heard == [
+    "0.02 Flashes pink.",
+    "1.50 Patch lingering, pink.",
+    "1.70 Now faint pink, and it stays. (interrupting)",
+    "2.00 Now faint pink, and it stays. (interrupting)",
+    "60.00 Now faint pink, and it stays.",
+  ]
+}
+
+test "repeating the reminder doesn't put off the next one" {
+  var student = guided_from(400, :still)
+  expect student.lab.release_drop()
+  student.ask_again_at(8000)
+  student.listen_until(60_000)
+  expect student.heard == [
+    "0.02 Flashes pink.",
+    "1.50 Patch lingering, pink.",
+    "3.00 Swirl the flask.",
+    "8.00 Swirl the flask.",
+    "13.00 Swirl the flask.",
+    "17.20 Patch gone, still colorless.",
+  ]
+}
+
+test "repeating a cloud doesn't put off the next one" {
+  var student = guided_from(417, :still)
+  expect student.lab.release_drop() and student.lab.release_drop()
+  student.ask_again_at(1000)
+  student.listen_until(60_000)
+  expect student.heard == [
+    "0.02 Huge cloud, pink.",
+    "1.00 Huge cloud, pink.",
+    "1.90 Patch lingering, pink.",
+    "3.00 Swirl the flask.",
+    "5.02 Huge cloud, pink.",
+    "6.32 Turning faint pink.",
+    "10.04 Now pink, and it stays.",
+  ]
+}
+
+test "a repeat takes nothing that's waiting" {
+  var lab = vinegar_from(400)
+  expect lab.release_drop() and lab.next_observation() == pink_flash
+
+  lab.advance(2000)
+  expect lab.repeat_observation() == pink_flash
+
+  lingering = Observation { kind: :lingering, color: "pink" }
+  expect lab.next_observation() == lingering and lab.repeat_observation() == lingering
+  expect lab.next_observation() is none and lab.repeat_observation() == lingering
+}
+
+test "a repeat doesn't say that a color stays once another drop has doomed it" {
+  var lab = vinegar_from(418)
+  expect lab.repeat_observation()?.text() == "Now faint pink, and it stays."
+
+  expect lab.release_drop() and lab.flask_color() == "faint pink"
+  expect lab.repeat_observation()?.text() == "Earlier, it was all faint pink."
+
+  lab.advance(60_000)
+  expect lab.repeat_observation()?.text() == "Earlier, it was all faint pink."
+  expect lab.all_said() == "Now pink, and it stays."
+
+  // More drops can't undo this one.
+  expect lab.release_drop()
+  expect lab.repeat_observation()?.text() == "Now pink, and it stays."
+}
+
+test "a cloud is repeated only while it has that size, with guidance on or off" {
+  var lab = guided_from(414, :gentle).lab
+  expect lab.release_drop() and lab.all_said() == "Wide cloud, pink."
+
+  lab.set_guidance(each(true, false))
+  expect lab.repeat_observation()?.text() == "Wide cloud, pink."
+  expect lab.release_drop() and lab.cloud_size() == :huge and lab.repeat_observation() is none
+
+  while lab.cloud_size() == :huge { lab.advance(10) }
+  expect lab.repeat_observation()?.text() == "Wide cloud, pink."
+
+  lab.advance(10_000)
+  expect lab.cloud_size() == :nothing and lab.repeat_observation() is none
+}
+
+test "a cloud isn't repeated once it has another color" {
+  var lab = guided_from(each(410, 416), :gentle).lab
+  expect lab.release_drop()
+  told = lab.next_observation()
+  size = lab.cloud_size()
+  expect told?.color == "pink" and lab.repeat_observation() == told
+
+  while lab.cloud().color == "pink" { lab.advance(10) }
+  expect lab.cloud() == Cloud { size, color: "faint pink" } and lab.repeat_observation() is none
 }
