@@ -1,5 +1,6 @@
-// Plays generated lessons on the library and on a plain model of the rules of guidance in NOTES.md.
-// The model keeps a clock and a history, where the library counts down, and it skips no tick.
+// Plays generated lessons on the library and on a plain model of NOTES.md's rules for guidance and
+// the repeat. The model keeps a clock and a history, where the library counts down, and it skips no
+// tick.
 
 import ./chart { Chart }
 import ./chemistry { Solution }
@@ -30,6 +31,7 @@ type Model {
   drops_at_body_change: Int? = none,
   is_flash_early: Bool = false,
   is_flash_lost: Bool = false,
+  last_heard: Observation? = none,
 }
 
 // Returns the color of one of this many parts, if it held all the titrant that hasn't spread.
@@ -110,6 +112,20 @@ fn Model.next(edit self) -> Observation? {
   none
 }
 
+fn Model.repeat(self) -> Observation? {
+  heard = try @last_heard
+  is_true = match heard.kind {
+    :lasting => @body() == heard.color
+      and @chart.is_one_color(@curve.ph_at(@flask.mixed), @curve.ph_at(@flask.added))
+    :wide_cloud => @size() == :wide and @color_of(10) == heard.color
+    :huge_cloud => @size() == :huge and @color_of(3) == heard.color
+    else => true
+  }
+
+  if is_true { return heard }
+  if heard.kind == :lasting { Observation { kind: :overtaken, color: heard.color } } else { none }
+}
+
 fn Model.should_interrupt(self, speaking: Kind) -> Bool {
   has_body_news = @unguided.should_interrupt(:flash)
   match speaking {
@@ -168,7 +184,10 @@ fn listen(edit real: Titration, edit model: Model) {
   expect real.next_observation() == heard
   if heard is some(said) {
     model.told.push(Told { kind: said.kind, at_ms: model.now_ms })
+    model.last_heard = said
   }
+
+  expect real.repeat_observation() == model.repeat()
 }
 
 fn perform(edit real: Titration, edit model: Model, step: Step) {
@@ -220,7 +239,7 @@ test "guidance follows its rules, and changes no drop, color or lasting change" 
   opening: List<Step> = [:guide(is_on), :swirl(swirl), :drop]
   for step in opening + steps[..] {
     perform(edit real, edit model, step)
-    expect real.cloud_size() == model.size()
+    expect real.cloud_size() == model.size() and real.repeat_observation() == model.repeat()
     expect Kind.all.all(kind => real.should_interrupt(kind) == model.should_interrupt(kind))
     expect real.drops_released() == model.unguided.drops_released()
     expect real.flask_color() == model.body() and real.pitches() == model.unguided.pitches()

@@ -94,6 +94,22 @@ test "a color that's said to stay survives swirling" (flask: Flask, steps: List<
   }
 }
 
+test "a color that a repeat says will stay survives swirling" (flask: Flask, steps: List<Step>) {
+  // The student stops listening at the first lasting change, and only asks for repeats.
+  var titration = Titration.new(flask.setup())
+  while changes_heard(edit titration).is_empty() {
+    expect titration.release_drop()
+    titration.advance(600_000)
+  }
+
+  for step in steps {
+    if step is :listen { continue }
+    _ = perform(edit titration, step)
+    heard = titration.repeat_observation() else panic("a lasting change can always be repeated")
+    if heard.kind == :lasting { expect survives_swirling(titration, heard.color) }
+  }
+}
+
 test "slow speech tells the same lasting changes as instant speech" (
   flask: Flask,
   steps: List<Step>,
@@ -146,6 +162,7 @@ test "the frame rate changes nothing" (flask: Flask, steps: List<Step>) {
     expect perform(edit smooth, step, frame_ms: 7) == perform(edit jerky, step)
     expect smooth.pitches() == jerky.pitches() and smooth.cloud_size() == jerky.cloud_size()
     expect smooth.drops_released() == jerky.drops_released()
+    expect smooth.repeat_observation() == jerky.repeat_observation()
   }
 }
 
