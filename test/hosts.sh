@@ -20,6 +20,15 @@ diff hosts/cpp/lesson.txt dist/lesson.txt
 echo 'g s f 37. t 47. c z 4. r d 4. r' | dist/tutor > dist/guided_lesson.txt
 diff hosts/cpp/guided_lesson.txt dist/guided_lesson.txt
 
+echo 'a s 417d 10. d 2. a 8. a 2. d a 3.' | dist/tutor > dist/repeated_lesson.txt
+diff hosts/cpp/repeated_lesson.txt dist/repeated_lesson.txt
+
+# The cloud changes color while it's being spoken. So there's nothing to repeat, and speech goes on.
+echo 'v 399d 70. g s f 1. c d 3.' | dist/tutor > dist/unrepeated.txt
+echo 'v 399d 70. g s f 1. c a d 3.' | dist/tutor > dist/repeated.txt
+grep -qF '71.0 s  [nothing to repeat]' dist/repeated.txt
+grep -vF '[nothing to repeat]' dist/repeated.txt | diff dist/unrepeated.txt -
+
 # Guidance that's switched off again leaves no trace.
 echo '2g s f 40. c 5. r 16d 9. d 4. d p 4. r' | dist/tutor | grep -v guidance | diff hosts/cpp/lesson.txt -
 
@@ -28,6 +37,7 @@ sizes=$(echo 'v 300d 9. d z 99d 9. d z 9d 9. d z 5d 9. d z' | dist/tutor | grep 
 
 # The keys end while the burette's news is being spoken, and the end point is waiting behind it.
 echo 'v 1000d .' | dist/tutor | grep -q 'Now pink, and it stays'
+echo 'v 1000d . 1000a' | dist/tutor | tail -n 1 | grep -q 'Now pink, and it stays'
 
 # However far speech is behind when the keys end, all that mustn't be lost is still told. The 418th
 # drop is the end point, and any more turn the flask pink within a second, so a longer wait should

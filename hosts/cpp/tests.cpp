@@ -42,9 +42,13 @@ static void release_drops(Titration &lab, int count) {
   for (int drop = 0; drop < count; drop++) EXPECT(lab.release_drop());
 }
 
-static bool says(Titration &lab, Kind kind, const std::string &color, const std::string &text) {
-  auto heard = lab.next_observation();
+static bool is(const std::optional<Observation> &heard, Kind kind, const std::string &color, const std::string &text) {
   return heard && heard->kind == kind && heard->color == color && heard->text == text;
+}
+
+// Returns true if this is the next observation, and then the repeat too.
+static bool says(Titration &lab, Kind kind, const std::string &color, const std::string &text) {
+  return is(lab.next_observation(), kind, color, text) && is(lab.repeat_observation(), kind, color, text);
 }
 
 static std::vector<Kind> kinds_interrupted(const Titration &lab) {
@@ -178,6 +182,17 @@ static void guidance_reminds_the_student_to_swirl() {
   EXPECT(lab.cloud_size() == CloudSize::patch && !lab.should_interrupt(Kind::reminder));
 }
 
+static void a_repeat_waits_for_news_and_never_calls_a_doomed_color_lasting() {
+  Titration lab(vinegar());
+  release_drops(lab, 500);
+  lab.advance(600'000);
+  EXPECT(!lab.repeat_observation());
+  EXPECT(says(lab, Kind::lasting, "faint pink", "Now faint pink, and it stays."));
+
+  release_drops(lab, 1);
+  EXPECT(is(lab.repeat_observation(), Kind::overtaken, "faint pink", "Earlier, it was all faint pink."));
+}
+
 // The burette holds twice what the sample needs, so the color comes when half of it has spread.
 static int ms_to_spread_half(Swirl swirl) {
   Titration lab(vinegar());
@@ -252,6 +267,7 @@ static void the_largest_glassware_empties_in_whole_drops() {
     lab.advance(UINT32_MAX);
     EXPECT(lab.drops_released() == UINT32_MAX / drop && lab.delivered_microliters() == UINT32_MAX / drop * drop);
     EXPECT(lab.next_observation()->text == "Now pink, and it stays.");
+    EXPECT(lab.repeat_observation()->text == "Now pink, and it stays.");
     EXPECT(lab.next_observation()->kind == Kind::burette_empty);
   }
 }
@@ -275,6 +291,7 @@ int main() {
   each_kind_comes_with_its_own_color_and_words();
   guidance_tells_each_size_of_cloud();
   guidance_reminds_the_student_to_swirl();
+  a_repeat_waits_for_news_and_never_calls_a_doomed_color_lasting();
   each_swirl_mixes_at_its_own_speed();
   each_kind_of_solute_has_its_textbook_ph();
   every_indicator_colors_the_flask();

@@ -130,6 +130,12 @@ inline std::string take(titration_Text text) {
   return copy;
 }
 
+inline std::optional<Observation> take_observation(titration_ObservationOrNone given) {
+  if (!given.is_some) return std::nullopt;
+  std::string text = take(titration_Observation_text(&given.value));
+  return Observation{Kind(given.value.kind), take(given.value.color), std::move(text)};
+}
+
 }  // namespace detail
 
 // Use each of these from one thread at a time.
@@ -175,10 +181,11 @@ class Titration {
   void advance(uint32_t milliseconds) { titration_Titration_advance(&handle_, milliseconds); }
 
   std::optional<Observation> next_observation() {
-    auto next = titration_Titration_next_observation(&handle_);
-    if (!next.is_some) return std::nullopt;
-    std::string text = detail::take(titration_Observation_text(&next.value));
-    return Observation{Kind(next.value.kind), detail::take(next.value.color), std::move(text)};
+    return detail::take_observation(titration_Titration_next_observation(&handle_));
+  }
+
+  std::optional<Observation> repeat_observation() const {
+    return detail::take_observation(titration_Titration_repeat_observation(&handle_));
   }
 
   bool should_interrupt(Kind speaking) const {

@@ -4,9 +4,9 @@
 //   d  release a drop      f  open the tap fully     t  let it trickle    c  close it
 //   s  swirl gently        v  swirl vigorously       h  hold still
 //   r  read the burette    p  play the two tones     .  wait a second
-//   g  switch guidance     z  ask for the cloud's size
+//   g  switch guidance     a  hear it again          z  ask for the cloud's size
 //
-// A number before a key repeats it, so "30." waits for half a minute.
+// A number before a key presses it that often, so "30." waits for half a minute.
 #include <algorithm>
 #include <cctype>
 #include <cstdio>
@@ -56,6 +56,7 @@ class Lesson {
       case 'r': read_burette(); break;
       case 'p': play_tones(); break;
       case 'g': switch_guidance(); break;
+      case 'a': speak_again(); break;
       case 'z': print("[size: " + name_of(lab_.cloud_size()) + "]"); break;
       case '.': for (int frame = 0; frame < 1000 / frame_ms; frame++) run_frame(); break;
       default: return false;
@@ -86,6 +87,11 @@ class Lesson {
     print(observation.text + (now_ms_ < speech_ends_ms_ ? " (interrupting)" : ""));
     speaking_ = observation.kind;
     speech_ends_ms_ = now_ms_ + ms_per_word * (1 + std::ranges::count(observation.text, ' '));
+  }
+
+  void speak_again() {
+    if (auto observation = lab_.repeat_observation()) speak(*observation);
+    else print("[nothing to repeat]");
   }
 
   void switch_guidance() {
@@ -133,7 +139,7 @@ int main() {
 
     for (; repeats > 0; repeats--) {
       if (lesson.press(key)) continue;
-      std::fputs("The keys are d, f, t, c, s, v, h, r, p, g, z and a period.\n", stderr);
+      std::fputs("The keys are d, f, t, c, s, v, h, r, p, g, a, z and a period.\n", stderr);
       return 2;
     }
   }
