@@ -21,6 +21,9 @@ pub fn listening_changes_nothing(edit titration: Titration, call: Call) {
     are_same_experiment(titration, old titration)
   }
 
+  // **Hear it again.** A repeat leaves no trace at all, even in the news and the pauses.
+  claim if call is :repeat_observation { titration == old titration }
+
   _ = answer(edit titration, call)
 }
 

@@ -119,6 +119,9 @@ pub type Titration {
   // Guidance never switches itself.
   claim every method except [set_guidance] { @narrator.guide.is_on == old @narrator.guide.is_on }
 
+  // **Hear it again.** Only news changes what there is to repeat.
+  claim every method except [next_observation] { @narrator.last_told == old @narrator.last_told }
+
   // The narrator has seen the patch as it is now.
   claim @narrator.flashes.is_showing == (@patch_color() != @flask_color())
 
@@ -161,6 +164,12 @@ spec fn Titration.has_wide_cloud(self) -> Bool {
   not @has_huge_cloud() and @part_color(10) != @flask_color()
 }
 
+// Returns true if there's a cloud of the size and color that an observation gives.
+spec fn Titration.has_cloud(self, heard: Observation) -> Bool {
+  (heard.kind == :wide_cloud and @has_wide_cloud() and heard.color == @part_color(10))
+    or (heard.kind == :huge_cloud and @has_huge_cloud() and heard.color == @part_color(3))
+}
+
 spec fn Titration.is_cloud_due(self) -> Bool {
   guide = @narrator.guide
   guide.is_on
@@ -185,6 +194,9 @@ export fn Titration.new(setup: Setup) -> Titration fails BadSetup {
   claim if succeeds { result.narrator.changes.size == 1 }
 
   claim if succeeds { not result.narrator.guide.is_on }
+
+  // **Hear it again.**
+  claim if succeeds { result.narrator.last_told is none }
 
   // **Cloud first.** Nothing holds the first cloud back.
   claim if succeeds {
@@ -333,6 +345,9 @@ export fn Titration.next_observation(edit self) -> Observation? {
   claim if old @narrator.is_empty_told { not tells_empty }
   claim if result is none and @is_burette_empty() { @narrator.is_empty_told }
 
+  // **Hear it again.**
+  claim @narrator.last_told == if result is none { old @narrator.last_told } else { result }
+
   sight = look(@burette, @flask, @curve, @chart)
 
   // Only guidance tells of clouds, so no other lesson pays for working one out in each frame.
@@ -349,6 +364,24 @@ export fn Titration.next_observation(edit self) -> Observation? {
 // one. Speak it at once. A lasting change that more drops have undone, or are about to, comes back
 // as `overtaken`. A cloud that's no longer there, with that size and color, gives none.
 export fn Titration.repeat_observation(self) -> Observation? {
+  // **No false end point.**
+  claim if result is some(heard) and heard.kind == :lasting { @will_keep(heard.color) }
+
+  // **True to life.**
+  claim if result is some(heard) and heard.kind is :wide_cloud | :huge_cloud { @has_cloud(heard) }
+
+  // **Hear it again.** The answer is what was told last, unless that would break one of those two.
+  claim result == match @narrator.last_told {
+    some(told)
+      if told.kind == :lasting
+        and not (told.color == @flask_color() and @is_settled()) => Observation {
+          kind: :overtaken,
+          color: told.color,
+        }
+    some(told) if told.kind is :wide_cloud | :huge_cloud and not @has_cloud(told) => none
+    else => @narrator.last_told
+  }
+
   @narrator.repeat(look(@burette, @flask, @curve, @chart), @cloud())
 }
 
