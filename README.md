@@ -56,6 +56,26 @@ A sighted student sees the cloud of color grow, and slows down. Guidance gives t
 
 [NOTES.md](NOTES.md) has the exact rules.
 
+## Hear it again
+A student who misses an observation can ask for it again, as often as they like, with guidance on or off. The small caller's key is `a`.
+
+    echo 'a s 417d 10. d 2. a 8. a 2. d a 3.' | dist/tutor
+
+      0.0 s  The flask is colorless.
+      0.0 s  [nothing to repeat]
+      0.0 s  Flashes pink.
+      1.5 s  Patch lingering, pink.
+      6.3 s  Patch gone, still colorless.
+     10.0 s  Flashes pink.
+     11.5 s  Patch lingering, pink.
+     11.7 s  Now faint pink, and it stays. (interrupting)
+     12.0 s  Now faint pink, and it stays. (interrupting)
+     20.0 s  Now faint pink, and it stays.
+     22.0 s  Earlier, it was all faint pink.
+     23.8 s  Now pink, and it stays.
+
+The repeat is the last observation, word for word, with two exceptions. A color isn't said to stay once more drops have undone it or are about to, as at 22 s. And if a cloud has gone, or has another size or color, there's nothing to repeat. Anything else is repeated even if the flask has moved on.
+
 ## Call it
 Include [hosts/cpp/titration.hpp](hosts/cpp/titration.hpp), and link as above.
 
@@ -95,6 +115,8 @@ A real program does this in each frame, as `run_frame` does in tutor.cpp:
 3. If speech is free, or `should_interrupt` is true of the kind that's being spoken, speak `next_observation` at once. Don't keep a queue of your own, since each is worded for its moment.
 4. Play `pitches`, which are in hertz. pH 7 is 440, and four units of pH are an octave.
 
+When the student asks to hear it again, speak `repeat_observation` at once, in place of what's being spoken, and give its kind to `should_interrupt` as usual. If there's none, let speech go on. Ask each time, and don't replay words that you've kept, since they may no longer be true.
+
 `flask_color` and `delivered_microliters` answer the student's questions at any time. So does `cloud_size`, which is `huge`, `wide`, `patch` or `none` (`nothing` in C and Stet). It can drive a tone, with or without guidance.
 
 Give each indicator's colors as the flask would look against white paper. The flask is called by the name of the nearest color in the palette, so list the shades in between too, such as green for an indicator that goes from yellow to blue. Leave out colors that the lesson can't show, since a blend may happen to be nearest to one.
@@ -114,11 +136,12 @@ These are the observations, most important first. For another language, build yo
 | faded | Patch gone, still colorless. | It's dropped after 10 s, or for newer news |
 | reminder | Swirl the flask. | It's told only if it's still needed |
 
-The clouds and the reminder are told only with guidance.
+The clouds and the reminder are news only with guidance.
 
 The solutions are ideal and at 25 °C, with no carbon dioxide from the air. Indicators don't affect the pH, or pale as they're diluted. The mixing times are plausible, and weren't measured.
 
 ## What's proved
+Here, what's told, said or returned is the news from `next_observation`, unless a line names the repeat.
 - The burette's reading is exactly the drops released times the size of a drop, and is never more than it held. The flask has exactly that much titrant.
 - A change is queued as lasting, or said to stay, only if the flask has that color and would keep it at every stage until it's evenly mixed.
 - When the flask has changed color, that's queued as soon as mixing has no other color to pass through, even while drops are falling. Nothing more is queued until the color has changed again. The flask is looked at every 10 ms and after each `release_drop`, so a color that comes and goes in between isn't seen.
@@ -126,8 +149,9 @@ The solutions are ideal and at 25 °C, with no carbon dioxide from the air. Indi
 - `lasting`, `turning`, `burette_empty` and `faded` come with the color that the flask's body has now, and `lingering` with the patch's. A patch is said to linger only while it shows, and to have gone only when it has. An empty burette is told once, only if it's empty, and before `next_observation` runs out of things to say.
 - A cloud that's told is there at that moment, with that size and color, and `cloud_size` is the size that's there. The reminder is told only to a still flask whose patch shows, and comes with the body's color.
 - A cloud is told only when it's due. Then only news of the whole flask or the burette comes before it, and you're told to interrupt news of the patch or the reminder for it, or a wide cloud for a huge one. With guidance on, a cloud is held back only for 5 s after one of its size or larger was told, or from a change in the body's color until a later drop. One that follows a drop by hand is always due.
+- The repeat has the kind and color of the observation that was returned last, and is none until there has been one. The only exceptions are the two above. So a repeat says that a color stays only if swirling won't take it away, and tells of a cloud only if it's there, with that size and color. Asking for one changes nothing in the library.
 - Guidance changes no drop or color, and the same lasting changes are queued, however it's switched and whenever speech is free ([neutrality.stet](neutrality.stet)). It's off until you switch it. While it's off, no cloud or reminder is told, and its times have no effect.
-- Observations and the size tell no more about the solutions than the flask shows ([secrecy.stet](secrecy.stet)). Give the same lesson with another sample, amount of sample or titrant. Every observation, interruption and size is the same for as long as the two agree on the color of the body, the color of the patch and whether the body's will last. While guidance is on, or when the size is asked for, they have to agree on the cloud's size and color too. The drop at which the color changes still gives the concentration, as it's meant to, and so can the time that a patch takes to fade. This doesn't cover the pitches, and a new call has to be added to that file's list.
+- Observations and the size tell no more about the solutions than the flask shows ([secrecy.stet](secrecy.stet)). Give the same lesson with another sample, amount of sample or titrant. Every observation, repeat, interruption and size is the same for as long as the two agree on the color of the body, the color of the patch and whether the body's will last. While guidance is on, or when the size or the repeat of a cloud is asked for, they have to agree on the cloud's size and color too. The drop at which the color changes still gives the concentration, as it's meant to, and so can the time that a patch takes to fade. This doesn't cover the pitches, and a new call has to be added to that file's list.
 - The frame rate changes nothing ([timing.stet](timing.stet)). Two calls of `advance` leave everything as one call for their total would. It has the effect of running every step of 10 ms, even when it skips idle ones, and no other call loses the remainder.
 - No call panics, unless memory runs out.
 
@@ -141,6 +165,6 @@ The C interface stops a call that's given an invalid enum or text that isn't UTF
 - When drops fall from an open tap, how fast they mix, and which setups are refused.
 - The pitches, and that they tell nothing finer than a tenth of a pH.
 - The wording, that it holds no numbers, the color of a flash, and when news of a passing color comes and goes stale.
-- Which flashes guidance leaves out, when the reminder is due, and that a cloud or the reminder interrupts nothing else. [guidance.tests](guidance.tests) checks all the rules of guidance against a plain model.
+- Which flashes guidance leaves out, when the reminder is due, and that a cloud or the reminder interrupts nothing else. [guidance.tests](guidance.tests) checks all the rules of guidance and the repeat against a plain model.
 - That a lesson without guidance sounds as it did before there was any.
-- The C++ wrapper and the caller, by test/hosts.sh. It tries each kind of observation, size, swirl and solute, and that the caller tells every waiting change before it quits.
+- The C++ wrapper and the caller, by test/hosts.sh. It tries each kind of observation, size, swirl and solute, how the caller speaks a repeat, and that the caller tells every waiting change before it quits.
