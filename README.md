@@ -141,21 +141,42 @@ The clouds and the reminder are news only with guidance.
 The solutions are ideal and at 25 °C, with no carbon dioxide from the air. Indicators don't affect the pH, or pale as they're diluted. The mixing times are plausible, and weren't measured.
 
 ## What's proved
-Here, what's told, said or returned is the news from `next_observation`, unless a line names the repeat.
+Here, "told" and "said" mean the news from `next_observation`. The repeat has its own lines.
+
+**Drops**
 - The burette's reading is exactly the drops released times the size of a drop, and is never more than it held. The flask has exactly that much titrant.
-- A change is queued as lasting, or said to stay, only if the flask has that color and would keep it at every stage until it's evenly mixed.
+- An empty burette is told only if it's empty, and never twice. That it's told at all is only tested.
+
+**Lasting changes**
+- A change is queued as lasting, or said to stay, only if the flask has that color and, with no more drops, would keep it all the way until it's evenly mixed.
 - When the flask has changed color, that's queued as soon as mixing has no other color to pass through, even while drops are falling. Nothing more is queued until the color has changed again. The flask is looked at every 10 ms and after each `release_drop`, so a color that comes and goes in between isn't seen.
-- A lasting change leaves the queue only by being returned. They're returned once each, oldest first and before anything else. You're never told to interrupt one, and always told to interrupt news of a passing color for one.
-- `lasting`, `turning`, `burette_empty` and `faded` come with the color that the flask's body has now, and `lingering` with the patch's. A patch is said to linger only while it shows, and to have gone only when it has. An empty burette is told once, only if it's empty, and before `next_observation` runs out of things to say.
-- A cloud that's told is there at that moment, with that size and color, and `cloud_size` is the size that's there. The reminder is told only to a still flask whose patch shows, and comes with the body's color.
-- A cloud is told only when it's due. Then only news of the whole flask or the burette comes before it, and you're told to interrupt news of the patch or the reminder for it, or a wide cloud for a huge one. With guidance on, a cloud is held back only for 5 s after one of its size or larger was told, or from a change in the body's color until a later drop. One that follows a drop by hand is always due.
-- The repeat has the kind and color of the observation that was returned last, and is none until there has been one. The only exceptions are the two above. So a repeat says that a color stays only if swirling won't take it away, and tells of a cloud only if it's there, with that size and color. Asking for one changes nothing in the library.
-- Guidance changes no drop or color, and the same lasting changes are queued, however it's switched and whenever speech is free ([neutrality.stet](neutrality.stet)). It's off until you switch it. While it's off, no cloud or reminder is told, and its times have no effect.
-- Observations and the size tell no more about the solutions than the flask shows ([secrecy.stet](secrecy.stet)). Give the same lesson with another sample, amount of sample or titrant. Every observation, repeat, interruption and size is the same for as long as the two agree on the color of the body, the color of the patch and whether the body's will last. While guidance is on, or when the size or the repeat of a cloud is asked for, they have to agree on the cloud's size and color too. The drop at which the color changes still gives the concentration, as it's meant to, and so can the time that a patch takes to fade. This doesn't cover the pitches, and a new call has to be added to that file's list.
-- The frame rate changes nothing ([timing.stet](timing.stet)). Two calls of `advance` leave everything as one call for their total would. It has the effect of running every step of 10 ms, even when it skips idle ones, and no other call loses the remainder.
+- No queued change is lost. Each is told once, oldest first and before anything else. You're never asked to interrupt one, and always asked to interrupt news of a passing color for one.
+
+**Passing colors**
+- `lasting`, `turning`, `burette_empty`, `faded` and `reminder` come with the color that the flask's body has now, and `lingering` with the patch's.
+- A patch is said to linger only while its color differs from the body's, and to have gone only when they match. That doesn't prove that it has mixed in. If the indicators show one color at two pHs, as methyl orange with phenolphthalein does, "Patch gone" can come just before the flask changes color ([REVIEWS.md](REVIEWS.md)).
+
+**Guidance**
+- A cloud that's told is there at that moment, with that size and color, and `cloud_size` is the size that's there.
+- With guidance on, a wide or huge cloud is due unless something holds it back, and only two things can. One is a cloud of its size or larger that was told in the last 5 s. The other is a change in the body's color with no drop since. Just after a drop by hand, neither does. That nothing else cuts the 5 s short is only tested.
+- Only a cloud that's due is told, and only news of the whole flask or the burette comes before it. You're asked to interrupt news of the patch or the reminder for it, and a wide cloud for a huge one.
+- The reminder is told only if the flask is still and its patch shows.
+- Guidance changes no drop, color or lasting change, however it's switched and whenever speech is free ([neutrality.stet](neutrality.stet)). It's off until you switch it. While it's off, no cloud or reminder is told, and its pauses have no effect.
+
+**The repeat**
+- It has the kind and color of the last observation, and is none until there has been one. There are just two exceptions. A color that swirling might take away, or that has gone, comes back as `overtaken`. A cloud that's no longer there, with that size and color, gives none.
+- Asking for it changes nothing in the library.
+
+**The unknown** ([secrecy.stet](secrecy.stet))
+- Give the same lesson with another sample, amount of sample or titrant. Every observation, repeat, interruption and size is the same for as long as the two flasks look alike.
+- To look alike, they have to agree on the body's color, whether it will last, and the patch's color. They have to agree on the cloud's size and color too while guidance is on, or when you ask for the size or a cloud's repeat.
+- So the drop at which the color changes still gives the concentration, as it's meant to, and so can the time that a patch takes to fade. The proof doesn't cover the pitches.
+
+**Any program**
+- Two calls of `advance` in a row leave everything as one call for their total would, and no other call loses a millisecond ([timing.stet](timing.stet)). What the student hears still depends on how often you ask for news. With frames of 50 ms, for example, they can miss a brief cloud that frames of 20 ms would tell.
 - No call panics, unless memory runs out.
 
-These take the pH curve, the chart of colors and the strength of the patch as given, and stop at the C interface.
+The proofs take the pH curve, the chart of colors and the strength of the patch as given. They cover an observation's kind and color, and not whether its English words fit them. They stop at the C interface.
 
 ## What's checked at run time
 The C interface stops a call that's given an invalid enum or text that isn't UTF-8. The C++ constructor throws if that happens, and any other call aborts.
