@@ -36,3 +36,19 @@ These follow the notes or the README, but could hurt a student.
 - The edges of a setup: empty lists, NaN, equal and extreme pKas, 100 M, the largest and smallest glassware, odd names, 5,000 tied swatches, 200 indicators and 1,000 solutes. With the longest `advance`, the slowest took 0.5 s.
 - Four threads, a titration handed between threads, and use after a refused setup, with the C++ side under the address and undefined-behavior sanitizers.
 - The README's three lessons and its C++ example, and odd keys in the small caller.
+
+## 2027-01-09, a second review, of commit 124986a
+No new bug was found, and the one above isn't fixed yet. This review looked at whether a student can act on what's said, and at how the library behaves inside a host. The keys are the small caller's.
+
+### For the owner to decide
+These follow the notes, but could hurt a student.
+1. **A student who swirls vigorously may never get the cue for the next drop.** After "Huge cloud", README.md says to "swirl until the patch has gone or the color stays". But "Patch gone" is said only of a patch that lasted 1.5 s, and vigorous swirling often clears it sooner. With `v 416d 70. g d 60. z a`, "Huge cloud, pink." is followed by a minute of silence, one drop short of the end point. The size is none, and there's nothing to repeat. With an `s` before the `g`, "Patch gone, still colorless." comes after 2.7 s. The simulated student below was left without a cue in 482 of 995 runs when swirling vigorously, and in none when swirling gently.
+2. **"Swirl the flask." can be cut off every time it's said.** It comes every 10 s and a cloud every 5 s, so a cloud that interrupts it once does so again while the cloud keeps its size. With `v 331d 70. h g f 8. c 45.`, the reminder begins at 73.1, 83.1, 93.1, 103.1 and 113.1 s, and a cloud cuts each one off after 0.1 s. So the student who needs it never hears a whole word of it, and by then the repeat is the cloud. In a new lesson, `g f 40. c 90.` cuts six in a row after 0.2 s. At full flow into a still flask, two or more were cut short before the color changed from 116 of the vinegar's 418 starting drops.
+3. **The reminder can take the end point's place as the repeat.** With `v 417d 70. h g d 40. a`, "Now faint pink, and it stays." at 97 s is followed by "Swirl the flask." at 103 s, with no further drop. That's then the repeat, so a student who missed the end point can't hear it again. A program can offer `flask_color`, but the small caller has no key for it.
+
+### What else was tried, and found nothing
+- A simulated student who obeys the README's table once each cloud's words have ended, and adds a drop anyway after 30 s without a cue. There were 14 textbook lessons at 60 concentrations, which gave 995 changes of color with at least 60 drops before them. It never overshot, with either swirl, with frames of 16 to 100 ms, or at 150 to 500 ms to a word.
+- 350 random lessons, each played again in a form that should sound the same: acids and bases mirrored about pH 7, a solute split in two, salt added, and the palette and the indicators reordered.
+- The same lessons in a host that flushes tiny floats to zero, as audio code does, rounds upward and traps floating-point errors. The answers were the same, and the host's mode was kept.
+- Memory. Valgrind found no leak or bad read in 30 lessons whose setups were freed at once, or in refused setups. Memory didn't grow over 3,000 lessons. Sixteen hours of frames took 0.35 µs each.
+- The README's release build from a clean clone, a global `Titration`, and a thread with 32 KB of stack. The C++ tests also passed with the wrapper in two source files, under `-O0`, `-flto -ffast-math`, `-static` and C++23.
