@@ -260,13 +260,21 @@ test "a color that comes and goes in the whole flask is never called lasting" {
   expect has_turned_pink and lasting == ["Now colorless, and it stays."]
 }
 
-// The small caller's vinegar, whose end point is drop 418, with these drops evenly mixed in.
-fn vinegar_from(drops: Int) -> Titration {
-  var titration = Titration.new(setup_for(acetic(0.0836)))
+// Mixes these drops in evenly, hears all the news, and waits for a minute.
+fn lesson_from(setup: Setup, drops: Int) -> Titration {
+  var titration = Titration.new(setup)
   titration.add_and_mix(drops)
   _ = titration.all_said()
   titration.advance(60_000)
   titration
+}
+
+// This is the small caller's vinegar, whose end point is drop 418.
+fn vinegar_from(drops: Int) -> Titration { lesson_from(setup_for(acetic(0.0836)), drops) }
+
+// It's red, then orange from drop 360, yellow from 395, orange from 793 and red from 802.
+fn phosphoric_from(drops: Int) -> Titration {
+  lesson_from(setup_for(phosphoric(0.08), [methyl_orange, phenolphthalein]), drops)
 }
 
 fn size_of_drop_after(drops: Int) -> CloudSize {
@@ -466,6 +474,36 @@ test "the reminder's pause runs out in a flask that has finished mixing" {
   expect lab.release_drop()
   lab.advance(3000)
   expect lab.all_said().ends_with("Swirl the flask.")
+}
+
+test "a patch that passes through the body's color hasn't gone" {
+  var student = Student { lab: phosphoric_from(390) }
+  for _ in 0..6 { expect student.lab.release_drop() }
+  student.listen_until(60_000)
+  expect student.heard
+    == ["0.02 Flashes yellow.", "1.50 Patch lingering, red.", "13.44 Now yellow, and it stays."]
+}
+
+test "the reminders go on while titrant piles up in a patch of the body's color" {
+  var student = Student { lab: phosphoric_from(0) }
+  student.lab.set_guidance(true)
+  student.lab.set_flow(50)
+  student.listen_until(30_000)
+  expect student.lab.cloud_size() == :patch
+  expect student.heard == [
+    "5.00 Flashes yellow.",
+    "6.50 Patch lingering, yellow.",
+    "8.00 Swirl the flask.",
+    "18.00 Swirl the flask.",
+    "28.00 Swirl the flask.",
+  ]
+}
+
+test "a cloud of the body's color is told by its rim" {
+  var lab = phosphoric_from(0)
+  lab.set_guidance(true)
+  for _ in 0..100 { expect lab.release_drop() }
+  expect lab.cloud_size() == :wide and lab.next_observation()?.text() == "Wide cloud, orange."
 }
 
 const pink_flash = Observation { kind: :flash, color: "pink" }
