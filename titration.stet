@@ -285,6 +285,9 @@ export fn Titration.next_observation(edit self) -> Observation? {
     @will_keep(heard.color) and @narrator.next_change == @narrator.changes.size
   }
 
+  // **No false cue.** A student who hears that the patch has gone can safely judge the next drop.
+  claim if result is some(heard) and heard.kind == :faded { @will_keep(heard.color) }
+
   // **Nothing lost.** The oldest change that's waiting comes before anything else, and only once.
   claim if old @narrator.next_change < @narrator.changes.size {
     result is some(heard)
@@ -420,6 +423,9 @@ export fn Titration.cloud_size(self) -> CloudSize {
     :nothing =>
       not @has_huge_cloud() and not @has_wide_cloud() and @part_color(100) == @flask_color()
   }
+
+  // **No false cue.** Titrant that could still change the flask's color always shows.
+  claim if result == :nothing { @will_keep(@flask_color()) }
 
   @cloud().size
 }
