@@ -9,15 +9,17 @@ The ticket asks for a repeat word for word. In two cases that would break a rule
 1. The volume delivered is exactly the whole drops that fell, and all of it is in the flask.
 2. I'm never told that a color is staying if swirling would take it away.
 3. I hear of every lasting change, once and in order, however far speech falls behind. A repeat that I asked for doesn't count as hearing it twice.
-4. The size, and all that's said, tell no more about the unknown than there is to see, which includes the cloud's size and color. The timing of the words may hint at it, and so may the pitch, in its steps of 0.1 pH. Nothing is random.
+4. The size, and all that's said, tell no more about the unknown than there is to see, which includes a rim, and the cloud's size and color. The timing of the words may hint at it, and so may the pitch, in its steps of 0.1 pH. Nothing is random.
 5. The color changes at the drop where it would at a real bench, and doesn't flicker between two names.
 6. What happens doesn't depend on how often the program updates the simulation.
 7. A cloud that I'm told of is there at that moment, with that size and color. One that's due is never passed over for lesser news.
 8. Guidance changes no drop, color or lasting change, whatever the frame rate. If it's never switched on, I hear exactly what I would from a library without it.
 9. Asking for a repeat changes nothing else. The drops, the colors and the news that's due are just as if I hadn't asked.
+10. When "Patch gone" is news, the flask keeps that color until another drop falls.
 
 ## Other rules
 - The patch is a hundredth of the liquid. About two thirds of its titrant spreads in 10 s if the flask is still, 0.6 s if it's swirled gently and 0.3 s if vigorously.
+- **The rim.** If the patch, or a cloud's tenth or third, has the body's color, but other colors lie between its pH and the body's, it counts as having the first of them, going from its pH toward the body's. That goes for flashes, lingering, clouds, the size and the reminder.
 - A color is lasting once the body of the flask shows it and swirling can't undo it. There's no 30-second wait.
 - Time moves in steps of 10 ms, and a remainder is kept for the next call. Guidance's times are counted in those steps.
 - A drop that's forming stays at the tip while the tap is closed, and `release_drop` doesn't disturb it. Less than a drop is left in the burette for good, and it can't be refilled.

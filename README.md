@@ -119,7 +119,7 @@ When the student asks to hear it again, speak `repeat_observation` at once, in p
 
 `flask_color` and `delivered_microliters` answer the student's questions at any time. So does `cloud_size`, which is `huge`, `wide`, `patch` or `none` (`nothing` in C and Stet). It can drive a tone, with or without guidance.
 
-Give each indicator's colors as the flask would look against white paper. The flask is called by the name of the nearest color in the palette, so list the shades in between too, such as green for an indicator that goes from yellow to blue. Leave out colors that the lesson can't show, since a blend may happen to be nearest to one.
+Give each indicator's colors as the flask would look against white paper. The flask is called by the name of the nearest color in the palette, so list the shades in between too, such as green for an indicator that goes from yellow to blue. Leave out colors that the lesson can't show, since a blend may happen to be nearest to one. If the indicators show one color at two pHs, as methyl orange with phenolphthalein does, a patch or a cloud can have the body's color. It's then called by the color of its rim.
 
 These are the observations, most important first. For another language, build your own words from `kind` and `color`.
 
@@ -154,7 +154,9 @@ Here, "told" and "said" mean the news from `next_observation`. The repeat has it
 
 **Passing colors**
 - `lasting`, `turning`, `burette_empty`, `faded` and `reminder` come with the color that the flask's body has now, and `lingering` with the patch's.
-- A patch is said to linger only while its color differs from the body's, and to have gone only when they match. That doesn't prove that it has mixed in. If the indicators show one color at two pHs, as methyl orange with phenolphthalein does, "Patch gone" can come just before the flask changes color ([REVIEWS.md](REVIEWS.md)).
+- A patch is said to linger only while its color differs from the body's, and to have gone only when they match.
+- A patch or a cloud shows exactly when any color but the body's lies between its pH and the body's. It has the first such color, starting from its own pH.
+- When a patch is said to have gone, or the size is `none`, the flask would keep its color, with no more drops, all the way until it's evenly mixed.
 
 **Guidance**
 - A cloud that's told is there at that moment, with that size and color, and `cloud_size` is the size that's there.
@@ -187,5 +189,5 @@ The C interface stops a call that's given an invalid enum or text that isn't UTF
 - The pitches, and that they tell nothing finer than a tenth of a pH.
 - The wording, that it holds no numbers, the color of a flash, and when news of a passing color comes and goes stale.
 - Which flashes guidance leaves out, when the reminder is due, and that a cloud or the reminder interrupts nothing else. [guidance.tests](guidance.tests) checks all the rules of guidance and the repeat against a plain model.
-- That a lesson without guidance sounds as it did before there was any.
+- That the vinegar lesson without guidance sounds as it did before there was any.
 - The C++ wrapper and the caller, by test/hosts.sh. It tries each kind of observation, size, swirl and solute, how the caller speaks a repeat, and that the caller tells every waiting change before it quits.

@@ -44,6 +44,32 @@ pub fn Chart.new(indicators: [Indicator], palette: [Swatch]) -> Chart fails BadC
 
 pub fn Chart.color_at(self, ph: Ph) -> Str { @names[ph - min_ph] }
 
+// Returns the color that part of the liquid shows against the body. A part that has the body's
+// color still shows a rim if others lie between their pHs, and counts as having the first of them.
+pub fn Chart.color_against(self, part: Ph, body: Ph) -> Str {
+  claim (result == @color_at(body))
+    == every ph in min(part, body)..=max(part, body) { @color_at(ph) == @color_at(body) }
+  claim every first in min(part, body)..=max(part, body) {
+    if @color_at(first) != @color_at(body) and every ph in min(part, first)..=max(part, first) {
+      ph == first or @color_at(ph) == @color_at(body)
+    } {
+      result == @color_at(first)
+    }
+  }
+
+  if part < body {
+    for ph in part..body {
+      if @color_at(ph) != @color_at(body) { return @color_at(ph) }
+    }
+  } else {
+    for ph in reverse body..part + 1 {
+      if @color_at(ph) != @color_at(body) { return @color_at(ph) }
+    }
+  }
+
+  @color_at(body)
+}
+
 // Returns true if the color is the same at both pHs, and everywhere between them.
 pub fn Chart.is_one_color(self, from: Ph, to: Ph) -> Bool {
   claim result == every ph in min(from, to)..=max(from, to) { @color_at(ph) == @color_at(from) }

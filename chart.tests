@@ -74,6 +74,23 @@ test "two pHs of one color may have another color between them" {
   expect chart.is_one_color(100, 500) and chart.is_one_color(900, 900)
 }
 
+test "a part that has the body's color takes the first other one on the way to the body" {
+  // It's red, and then orange from 3.2, yellow from 4, orange from 8.9 and red from 9.9.
+  chart = Chart.new([methyl_orange, phenolphthalein], palette)
+  expect chart.color_against(1200, 200) == "orange" and chart.color_against(940, 350) == "yellow"
+  expect chart.color_against(700, 200) == "yellow" and chart.color_against(200, 700) == "red"
+  expect chart.color_against(800, 500) == "yellow" and chart.color_against(500, 500) == "yellow"
+}
+
+test "a rim's color depends on which side the part is" {
+  renamed = palette.map(swatch => Swatch { ..swatch, name: swatch.name.replace("blue", "red") })
+  expect bands([thymol_blue], renamed) == "red 1.4 orange 2.3 yellow 8.4 green 9.3 red"
+
+  chart = Chart.new([thymol_blue], renamed)
+  expect chart.color_against(max_ph, min_ph) == "green"
+  expect chart.color_against(min_ph, max_ph) == "orange"
+}
+
 test "colors that can't be described are refused" {
   expect Chart.new([Indicator { pkas: [], colors: [white] }], palette) fails :bad_indicator_pkas
   expect Chart.new([Indicator { pkas: [7.0], colors: [white] }], palette) fails :wrong_color_count

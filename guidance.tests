@@ -9,7 +9,10 @@ import ./flashes { Flashes }
 import ./flask { Flask, Swirl }
 import ./guide { CloudSize }
 import ./narrator { Kind, Observation }
-import ./samples { acetic, fading_pink, hydroxide, palette, phenolphthalein, thymol_blue }
+import ./samples {
+  acetic, fading_pink, hydrochloric, hydroxide, methyl_orange, palette, phenolphthalein,
+  thymol_blue,
+}
 import ./titration { Setup, Titration }
 
 data Told { kind: Kind, at_ms: Int }
@@ -34,12 +37,19 @@ type Model {
   last_heard: Observation? = none,
 }
 
-// Returns the color of one of this many parts, if it held all the titrant that hasn't spread.
+// Returns the color of one of this many parts, if it held all the titrant that hasn't spread. If
+// that's the body's, it's the first other color on the way to the body's pH.
 fn Model.color_of(self, parts: Int) -> Text {
-  @chart.color_at(@curve.ph_at(@flask.mixed + parts * (@flask.added - @flask.mixed)))
+  body_ph = @curve.ph_at(@flask.mixed)
+  var ph = Int(@curve.ph_at(@flask.mixed + parts * (@flask.added - @flask.mixed)))
+  while ph != body_ph and @chart.color_at(ph) == @chart.color_at(body_ph) {
+    ph += (body_ph - ph).sign()
+  }
+
+  @chart.color_at(ph)
 }
 
-fn Model.body(self) -> Text { @color_of(0) }
+fn Model.body(self) -> Text { @chart.color_at(@curve.ph_at(@flask.mixed)) }
 
 fn Model.size(self) -> CloudSize {
   if @color_of(3) != @body() { return :huge }
@@ -136,7 +146,7 @@ fn Model.should_interrupt(self, speaking: Kind) -> Bool {
   }
 }
 
-type Lab = far | near | last_drops | two_colors | fading
+type Lab = far | near | last_drops | two_colors | fading | two_indicators
 type Tap = Int where 0 <= it <= 3
 type HalfSeconds = Int where 1 <= it <= 24
 
@@ -148,16 +158,19 @@ type Steps = [Step; 24]
 
 // Each sample is this many drops from its end point, and the burette runs out soon after.
 table Lab.drops_to_go(self) -> u32 {
-  :far        => 60
-  :near       => 14
-  :last_drops => 4
-  :two_colors => 8
-  :fading     => 6
+  :far            => 60
+  :near           => 14
+  :last_drops     => 4
+  :two_colors     => 8
+  :fading         => 6
+  :two_indicators => 8
 }
 
 fn Lab.setup(self) -> Setup {
+  // With two indicators, a strong acid is red on both sides of its end point.
+  acid = if self == :two_indicators { hydrochloric(0.1) } else { acetic(0.1) }
   Setup {
-    sample: [acetic(0.1), hydroxide(0.1 - F64(@drops_to_go()) * 0.0002)],
+    sample: [acid, hydroxide(0.1 - F64(@drops_to_go()) * 0.0002)],
     sample_microliters: 25_000,
     titrant: [hydroxide(0.1)],
     burette_microliters: (@drops_to_go() + 6) * 50,
@@ -166,6 +179,7 @@ fn Lab.setup(self) -> Setup {
       :far | :near | :last_drops => [phenolphthalein]
       :two_colors => [thymol_blue]
       :fading => [fading_pink]
+      :two_indicators => [methyl_orange, phenolphthalein]
     },
     palette,
   }

@@ -10,7 +10,7 @@ pub data Sight {
   // The color of the body of the liquid.
   flask: Str,
 
-  // The color of the patch where drops land.
+  // The color of the patch where drops land, or of its rim if it has the body's color.
   patch: Str,
 
   // True if the body's color would stay, however long the flask was swirled, so long as no drop

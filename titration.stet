@@ -151,11 +151,13 @@ spec fn Titration.is_settled(self) -> Bool {
   every ph in min(now, end)..=max(now, end) { @chart.color_at(ph) == @flask_color() }
 }
 
-spec fn Titration.patch_color(self) -> Str { @chart.color_at(@curve.ph_at(@flask.patch_dose())) }
+spec fn Titration.patch_color(self) -> Str { @part_color(100) }
 
-// Returns the color of one of this many parts, if it held all the titrant that hasn't spread.
+// Returns the color that one of this many parts would show, if it held all the titrant that hasn't
+// spread.
 spec fn Titration.part_color(self, parts: u8) -> Str {
-  @chart.color_at(@curve.ph_at(@flask.mixed + (@flask.added - @flask.mixed) * parts))
+  dose = @flask.mixed + (@flask.added - @flask.mixed) * parts
+  @chart.color_against(@curve.ph_at(dose), @curve.ph_at(@flask.mixed))
 }
 
 spec fn Titration.has_huge_cloud(self) -> Bool { @part_color(3) != @flask_color() }
@@ -470,7 +472,7 @@ fn look(burette: Burette, flask: Flask, curve: Curve, chart: Chart) -> Sight {
   ph = curve.ph_at(flask.mixed)
   Sight {
     flask: chart.color_at(ph),
-    patch: chart.color_at(curve.ph_at(flask.patch_dose())),
+    patch: chart.color_against(curve.ph_at(flask.patch_dose()), ph),
     will_last: chart.is_one_color(ph, curve.ph_at(flask.added)),
     is_burette_empty: burette.is_empty(),
   }
@@ -478,14 +480,15 @@ fn look(burette: Burette, flask: Flask, curve: Curve, chart: Chart) -> Sight {
 
 // This isn't part of `look`, since no tick needs it.
 fn cloud_in(flask: Flask, curve: Curve, chart: Chart) -> Cloud {
-  body = chart.color_at(curve.ph_at(flask.mixed))
-  third = chart.color_at(curve.ph_at(flask.huge_dose()))
+  ph = curve.ph_at(flask.mixed)
+  body = chart.color_at(ph)
+  third = chart.color_against(curve.ph_at(flask.huge_dose()), ph)
   if third != body { return Cloud { size: :huge, color: third } }
 
-  tenth = chart.color_at(curve.ph_at(flask.wide_dose()))
+  tenth = chart.color_against(curve.ph_at(flask.wide_dose()), ph)
   if tenth != body { return Cloud { size: :wide, color: tenth } }
 
-  patch = chart.color_at(curve.ph_at(flask.patch_dose()))
+  patch = chart.color_against(curve.ph_at(flask.patch_dose()), ph)
   Cloud { size: if patch != body { :patch } else { :nothing }, color: patch }
 }
 

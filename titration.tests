@@ -303,11 +303,12 @@ test "a cloud shrinks to nothing as it's swirled in" {
   expect sizes == [:huge, :wide, :patch, :nothing]
 }
 
-test "there's a cloud even if the patch has gone through its color and doesn't show" {
+test "a patch that has gone through the cloud's color shows by its rim" {
   var titration = Titration.new(setup_for(acetic(0.1), [fading_pink]))
   titration.add_and_mix(497)
   _ = titration.release_drop()
-  expect titration.cloud() == Cloud { size: :huge, color: "pink" } and titration.all_said() == ""
+  expect titration.cloud() == Cloud { size: :huge, color: "pink" }
+  expect titration.all_said() == "Flashes faint pink."
 }
 
 // Keeps time and speaks as the small caller does, and writes down all that's heard.
