@@ -23,8 +23,18 @@ pub table BadColors.complaint(self) -> Str {
   :unnamed_swatch     => "a color in the palette has no name"
 }
 
-// It has a name for each pH on the scale.
-pub type Chart { names: List<Text> } where names.size == max_ph - min_ph + 1
+// It has a name for each pH on the scale. A band is a run of equal names, and `band_starts` says
+// where each name's band begins, which saves a search in every tick.
+pub type Chart { names: List<Text>, band_starts: List<Size> }
+  where names.size == max_ph - min_ph + 1
+  claim @band_starts.size == @names.size
+  claim every at, start in @band_starts { is_band_start(@names, start, at) }
+
+spec fn is_band_start(names: [Text], start: Int, at: Int) -> Bool {
+  0 <= start <= at < names.size
+    and (start == 0 or names[start - 1] != names[at])
+    and every other in start..=at { names[other] == names[at] }
+}
 
 pub fn Chart.new(indicators: [Indicator], palette: [Swatch]) -> Chart fails BadColors {
   for indicator in indicators {
@@ -35,11 +45,23 @@ pub fn Chart.new(indicators: [Indicator], palette: [Swatch]) -> Chart fails BadC
   if palette.is_empty() { fail :no_swatches }
   if palette.any(swatch => swatch.name.is_blank()) { fail :unnamed_swatch }
 
-  Chart {
-    names: List.filled_by(max_ph - min_ph + 1, at => {
-      copy nearest(palette, blend(indicators, F64(min_ph + at) / 100.0)).name
-    }),
+  names = List.filled_by(max_ph - min_ph + 1, at => {
+    copy nearest(palette, blend(indicators, F64(min_ph + at) / 100.0)).name
+  })
+
+  Chart { band_starts: find_band_starts(names), names }
+}
+
+fn find_band_starts(names: [Text]) -> List<Size> {
+  var starts = List<Size>()
+  for at, name in names {
+    invariant starts.size == at
+    invariant every done, start in starts { is_band_start(names, start, done) }
+
+    starts.push(if at > 0 and name == names[at - 1] { starts[at - 1] } else { at })
   }
+
+  starts
 }
 
 pub fn Chart.color_at(self, ph: Ph) -> Str { @names[ph - min_ph] }
@@ -56,6 +78,8 @@ pub fn Chart.color_against(self, part: Ph, body: Ph) -> Str {
       result == @color_at(first)
     }
   }
+
+  if @is_one_color(part, body) { return @color_at(body) }
 
   if part < body {
     for ph in part..body {
@@ -74,11 +98,7 @@ pub fn Chart.color_against(self, part: Ph, body: Ph) -> Str {
 pub fn Chart.is_one_color(self, from: Ph, to: Ph) -> Bool {
   claim result == every ph in min(from, to)..=max(from, to) { @color_at(ph) == @color_at(from) }
 
-  for ph in min(from, to)..=max(from, to) {
-    if @color_at(ph) != @color_at(from) { return false }
-  }
-
-  true
+  @band_starts[max(from, to) - min_ph] <= min(from, to) - min_ph
 }
 
 // Each indicator acts as a filter, and passes a share of the light that the others let through.
