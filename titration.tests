@@ -507,6 +507,31 @@ test "a cloud of the body's color is told by its rim" {
   expect lab.cloud_size() == :wide and lab.next_observation()?.text() == "Wide cloud, orange."
 }
 
+test "a brief patch is said to have gone if its cloud was told" {
+  var guided = guided_from(416, :vigorous), unguided = unguided_from(416, :vigorous)
+  expect guided.lab.release_drop() and unguided.lab.release_drop()
+  guided.listen_until(60_000)
+  unguided.listen_until(60_000)
+  expect guided.heard == ["0.02 Huge cloud, pink.", "1.38 Patch gone, still colorless."]
+  expect unguided.heard == ["0.02 Flashes pink."]
+}
+
+test "a cloud's patch is said to have gone, though the body changed color before the cloud" {
+  var student = Student { lab: phosphoric_from(359) }
+  student.lab.set_guidance(true)
+  student.lab.set_swirl(:gentle)
+  for _ in 0..3 { expect student.lab.release_drop() }
+  student.listen_until(1000)
+  for _ in 0..20 { expect student.lab.release_drop() }
+  student.listen_until(60_000)
+  expect student.heard == [
+    "0.02 Huge cloud, orange.",
+    "0.20 Now orange, and it stays. (interrupting)",
+    "1.70 Huge cloud, yellow.",
+    "4.04 Patch gone, still orange.",
+  ]
+}
+
 const pink_flash = Observation { kind: :flash, color: "pink" }
 
 test "there's nothing to repeat until something has been told" {
