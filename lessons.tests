@@ -110,6 +110,38 @@ test "a color that a repeat says will stay survives swirling" (flask: Flask, ste
   }
 }
 
+// Closes the tap on a copy and listens, for longer than any patch here takes to mix in. Returns
+// true if the student hears that the patch has gone, or that the flask has changed color.
+fn hears_outcome(titration: Titration, swirl: Swirl, is_guided: Bool) -> Bool {
+  var waiting = copy titration
+  waiting.set_flow(0)
+  waiting.set_swirl(swirl)
+  waiting.set_guidance(is_guided)
+  for _ in 0..300 {
+    waiting.advance(1000)
+    if waiting.next_observation()?.kind is some(:faded | :turning | :lasting) { return true }
+  }
+
+  false
+}
+
+test "a student who waits after a cloud hears how it ended" (
+  flask: Flask,
+  steps: List<Step>,
+  swirl: Swirl,
+  stays_guided: Bool,
+) {
+  set_time_limit(120s)
+  var titration = Titration.new(flask.setup())
+  titration.set_guidance(true)
+  for step in steps {
+    heard = perform(edit titration, step) else titration.next_observation()
+    if heard?.kind is some(:wide_cloud | :huge_cloud) {
+      expect hears_outcome(titration, swirl, stays_guided)
+    }
+  }
+}
+
 test "slow speech tells the same lasting changes as instant speech" (
   flask: Flask,
   steps: List<Step>,
