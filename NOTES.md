@@ -16,6 +16,7 @@ The ticket asks for a repeat word for word. In two cases that would break a rule
 8. Guidance changes no drop, color or lasting change, whatever the frame rate. If it's never switched on, I hear exactly what I would from a library without it.
 9. Asking for a repeat changes nothing else. The drops, the colors and the news that's due are just as if I hadn't asked.
 10. When "Patch gone" is news, the flask keeps that color until another drop falls.
+11. If no drop falls after a cloud is told, and I keep listening, I hear that its patch has gone or that the flask has changed color.
 
 ## Other rules
 - The patch is a hundredth of the liquid. About two thirds of its titrant spreads in 10 s if the flask is still, 0.6 s if it's swirled gently and 0.3 s if vigorously.
@@ -27,15 +28,16 @@ The ticket asks for a repeat word for word. In two cases that would break a rule
 - If the body of the flask passes through other colors and comes back, the return is told as a lasting change, even if speech was too busy to tell the others.
 - An indicator's forms are averaged, and the blend takes the nearest name in the whole palette. If two colors are equally near, the first one names the flask.
 - The color that the flask begins with isn't announced.
-- A drop that lands in a patch that's still colored doesn't make a new flash. Once the body of the flask changes color, no more is said of that patch, though it still counts toward the reminder to swirl.
+- A drop that lands in a patch that's still colored doesn't make a new flash. Once the body of the flask changes color, that patch isn't said to linger, nor to have gone unless a cloud is told later. It still counts toward the reminder to swirl.
 - Observations never quote the burette's reading, so a student who overshoots has to live with it, as at a bench.
 - A setup is refused if a molarity is outside 0 to 100, a pKa is outside -100 to 100 or out of order, or a solution's pH is outside -2 to 16. It's also refused if the flask or the palette is empty, a color has no name, an indicator doesn't have one more color than pKas, or a drop is 0 or larger than the burette.
 
 ### Guidance
-It's off at first, and can be switched at any time. All but the size apply only while it's on, but their times count whether it was on or off.
+It's off at first, and can be switched at any time. All but the size and a told cloud's end apply only while it's on, but their times count whether it was on or off.
 - **Size.** A tenth and a third of the liquid are worked out as the patch is. If the third's color differs from the body's, there's a huge cloud of that color. Otherwise, if the tenth's differs, there's a wide one. Otherwise the size is patch if the patch shows, or else none.
 - **Clouds.** One that has gone by the time speech is free isn't told. One isn't due if one of its size or larger was told less than 5 s ago. Once the body changes color, none is due until a later drop falls. A drop in the same 10 ms as that change isn't a later drop.
-- **Order.** A cloud that's due comes after the empty burette, and before news of the patch. Telling it discards a waiting flash, but not "lingering" or "gone". It interrupts news of the patch and the reminder, and a huge cloud interrupts a wide one. A lasting change or "Turning" interrupts a cloud or the reminder.
+- **After a cloud.** Once one has been told, its patch's going is news, however briefly it showed, unless the body has changed color since the latest cloud. An earlier change of color, or switching guidance off, doesn't prevent it. Like any "Patch gone", it's replaced by a new flash, and goes stale after 10 s.
+- **Order.** A cloud that's due comes after the empty burette, and before news of the patch. Telling it discards a waiting flash, but not "lingering". It interrupts news of the patch and the reminder, and a huge cloud interrupts a wide one. A lasting change or "Turning" interrupts a cloud or the reminder.
 - **Fewer flashes.** A flash that begins less than 5 s after a flash or a cloud was told is never said. It's dropped if guidance is on at any moment while it waits, and switching guidance off doesn't bring it back. It still replaces older news of the patch, and may still linger and go.
 - **Single drops.** A drop released by hand ends all these 5-second pauses, even while guidance is off. Trying an empty burette ends none.
 - **The reminder** to swirl is due while the flask is still and the patch has shown for at least 3 s without a break, unless it was told less than 10 s ago. It comes last, and interrupts nothing.

@@ -51,8 +51,10 @@ A sighted student sees the cloud of color grow, and slows down. Guidance gives t
 | The student hears | It means | What to do |
 |-|-|-|
 | Wide cloud | The drops have colored a tenth of the liquid, so the end point is getting near | Slow down. Turn a full flow down to a trickle. If it's already a trickle, be ready to close the tap, or go on by single drops |
-| Huge cloud | They've colored a third, so the end point may be only a drop or two away | Close the tap at once, and swirl until the patch has gone or the color stays. Then add one drop at a time, and wait in the same way after each |
+| Huge cloud | They've colored a third, so the end point may be only a drop or two away | Close the tap at once, and swirl until the patch has gone or the color stays. Then add one drop at a time, and wait in the same way after each cloud |
 | Swirl the flask | Titrant is gathering in one place, and may be hiding the end point | Swirl before adding more |
+
+A student who adds nothing after a cloud, or after "Patch lingering", hears either "Patch gone" or that the flask has changed color. But a brief flash with no cloud told ends in silence. So if no more drops fall, and nothing follows "Flashes pink." for two seconds, the patch has gone, and there's no cue to wait for.
 
 [NOTES.md](NOTES.md) has the exact rules.
 

@@ -6,7 +6,8 @@ pub type News = flash(Text) | lingering | faded
 // By this age a flash is old news. Either it has gone, or it's lingering.
 const flash_ms = 1500
 
-// A student who has heard of a lingering patch is waiting for its end, so that news keeps longer.
+// A student who has heard of a lingering patch or a cloud is waiting for its end, so that news
+// keeps longer.
 const faded_ms = 10_000
 
 // The numbers are milliseconds since the phase began.
@@ -16,7 +17,12 @@ pub type Flashes {
   pub readonly is_showing: Bool = false,
   phase: Phase = :quiet,
   news: News? = none,
+
+  // True if this patch's cloud has been told, so that its going is news in any phase.
+  pub readonly is_awaited: Bool = false,
 }
+  claim if @is_awaited { @is_showing }
+
   // News of how a patch ended up is kept only while it's true.
   claim if @news is some(:lingering) { @phase is :lingering }
   claim if @news is some(:faded) { @phase is :gone(_) }
@@ -29,6 +35,11 @@ pub fn Flashes.new() -> Flashes { Flashes {} }
 pub fn Flashes.watch(edit self, color: Str?, elapsed_ms: u16) {
   was_showing = @is_showing
   @is_showing = color is not none
+  if @is_awaited and not @is_showing {
+    (@phase, @news, @is_awaited) = (:gone(0), :faded, false)
+    return
+  }
+
   if color is some(shown) and not was_showing {
     (@phase, @news) = (:young(0), :flash(shown))
     return
@@ -44,8 +55,14 @@ pub fn Flashes.watch(edit self, color: Str?, elapsed_ms: u16) {
   }
 }
 
-// Says no more about the present flash.
-pub fn Flashes.dismiss(edit self) { (@phase, @news) = (:quiet, none) }
+// Says no more about the present flash, unless a cloud is told later.
+pub fn Flashes.dismiss(edit self) { (@phase, @news, @is_awaited) = (:quiet, none, false) }
+
+// A cloud takes the place of a waiting flash, and leaves the student waiting for its patch to go.
+pub fn Flashes.note_cloud_told(edit self) {
+  @discard_flash()
+  @is_awaited = @is_showing
+}
 
 // Leaves a waiting flash unsaid. Its patch may still linger and go.
 pub fn Flashes.discard_flash(edit self) {

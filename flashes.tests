@@ -70,3 +70,23 @@ test "a dismissed flash neither lingers nor fades" {
   flashes.watch(none, 10)
   expect flashes.take_news() is none
 }
+
+test "the end of a cloud's patch is news for ten seconds, however brief it was" {
+  var flashes = flashing("pink")
+  flashes.note_cloud_told()
+  flashes.watch(none, 10)
+  flashes.watch(none, 9999)
+  var later = copy flashes
+  later.watch(none, 1)
+  expect flashes.take_news() == :faded
+  expect later.take_news() is none and not later.is_timing()
+}
+
+test "a newer flash replaces the end of a cloud's patch, and ends in silence itself" {
+  var flashes = flashing("pink")
+  flashes.note_cloud_told()
+  flashes.watch(none, 10)
+  flashes.watch("blue", 10)
+  flashes.watch(none, 10)
+  expect flashes.take_news() == :flash("blue") and flashes.take_news() is none
+}

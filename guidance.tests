@@ -35,6 +35,11 @@ type Model {
   is_flash_early: Bool = false,
   is_flash_lost: Bool = false,
   last_heard: Observation? = none,
+
+  // `flashes` is never told of clouds. These say whether one has been told since the patch began
+  // and the body changed color, and when its patch went, if that's still to be said.
+  has_told_cloud: Bool = false,
+  cloud_gone_ms: Int? = none,
 }
 
 // Returns the color of one of this many parts, if it held all the titrant that hasn't spread. If
@@ -87,11 +92,15 @@ fn Model.follow(edit self, elapsed_ms: u16) {
     @patch_began_ms = @now_ms
     @is_flash_early = @was_told([:flash, :wide_cloud, :huge_cloud], 5000)
     @is_flash_lost = @is_flash_early and @is_on
+    (@has_told_cloud, @cloud_gone_ms) = (false, none)
   }
+
+  if patch == body and @flashes.is_showing and @has_told_cloud { @cloud_gone_ms = @now_ms }
 
   @flashes.watch(if patch == body { none } else { patch[..] }, elapsed_ms)
   if body != body_before {
     @flashes.dismiss()
+    (@has_told_cloud, @cloud_gone_ms) = (false, none)
     @drops_at_body_change = Int(@unguided.drops_released())
   }
 }
@@ -103,8 +112,13 @@ fn Model.next(edit self) -> Observation? {
   }
 
   if @cloud_due() is some(cloud) {
-    @is_flash_lost = true
+    (@is_flash_lost, @has_told_cloud) = (true, true)
     return cloud
+  }
+
+  if @cloud_gone_ms.take() is some(gone_ms) and @now_ms - gone_ms < 10_000 {
+    _ = @flashes.take_news()
+    return Observation { kind: :faded, color: @body() }
   }
 
   match @flashes.take_news() {

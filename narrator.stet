@@ -35,7 +35,8 @@ pub type Kind =
   | flash
   // The patch where the drops land is slow to fade, and has this color now.
   | lingering
-  // The lingering patch has gone, and left the flask this color, as it was before.
+  // A patch that lingered, or whose cloud was told, has gone. The flask has this color as before,
+  // and keeps it until another drop falls.
   | faded
   // A tenth of the liquid has this color now. It's told only with guidance.
   | wide_cloud
@@ -151,7 +152,7 @@ fn Narrator.take_news(edit self, sight: Sight, cloud: Cloud, is_still: Bool) -> 
 
   if @guide.is_cloud_due(cloud.size) {
     @guide.note_cloud_told(cloud.size)
-    @flashes.discard_flash()
+    @flashes.note_cloud_told()
     kind: Kind = if cloud.size == :huge { :huge_cloud } else { :wide_cloud }
     return Observation { kind, color: cloud.color }
   }

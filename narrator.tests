@@ -190,6 +190,24 @@ test "once the body changes color, no cloud is told until a later drop" {
   expect narrator.describe([passing("yellow")], huge) == "Huge cloud, green."
 }
 
+test "a cloud's patch is said to have gone unless the body has changed color since" {
+  var narrator = guided("red")
+  expect narrator.describe([patched(passing("red"), "blue")], huge) == "Huge cloud, green."
+
+  turned = patched(settled("yellow"), "blue")
+  expect narrator.describe([turned]) == "Now yellow, and it stays."
+
+  var with_later_cloud = copy narrator
+  expect narrator.describe([settled("yellow")]) == ""
+
+  with_later_cloud.note_drop(is_by_hand: true)
+  expect with_later_cloud.describe([turned], huge) == "Huge cloud, green."
+
+  with_later_cloud.set_guidance(each(true, false))
+  expect with_later_cloud.describe([turned, turned]) == ""
+  expect with_later_cloud.describe([settled("yellow")]) == "Patch gone, still yellow."
+}
+
 const calm = passing("yellow")
 const flashing = patched(calm, "blue")
 
