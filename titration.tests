@@ -532,6 +532,24 @@ test "a cloud's patch is said to have gone, though the body changed color before
   ]
 }
 
+test "a cloud waits for the reminder to end" {
+  var student = guided_from(331, :still)
+  student.lab.set_flow(500)
+  student.listen_until(8000)
+  student.lab.set_flow(0)
+  student.listen_until(15_000)
+  expect student.heard == [
+    "0.10 Flashes pink.",
+    "1.00 Wide cloud, pink.",
+    "1.90 Patch lingering, pink.",
+    "3.10 Swirl the flask.",
+    "4.00 Huge cloud, pink.",
+    "9.00 Huge cloud, pink.",
+    "13.10 Swirl the flask.",
+    "14.00 Huge cloud, pink.",
+  ]
+}
+
 const pink_flash = Observation { kind: :flash, color: "pink" }
 
 test "there's nothing to repeat until something has been told" {
