@@ -334,6 +334,10 @@ export fn Titration.next_observation(edit self) -> Observation? {
     not tells_cloud
   }
 
+  // The reminder is cut short only for news that the whole flask has changed color.
+  claim (old self).should_interrupt(:reminder)
+    == (result is some(heard) and heard.kind is :lasting | :overtaken | :turning)
+
   // A cloud pauses those of its size or smaller for five seconds, and other news pauses none.
   spec tells_huge = result is some(heard) and heard.kind == :huge_cloud
   claim @narrator.guide.wide_pause
