@@ -37,7 +37,7 @@ It's off at first, and can be switched at any time. All but the size and a told 
 - **Size.** A tenth and a third of the liquid are worked out as the patch is. If the third's color differs from the body's, there's a huge cloud of that color. Otherwise, if the tenth's differs, there's a wide one. Otherwise the size is patch if the patch shows, or else none.
 - **Clouds.** One that has gone by the time speech is free isn't told. One isn't due if one of its size or larger was told less than 5 s ago. Once the body changes color, none is due until a later drop falls. A drop in the same 10 ms as that change isn't a later drop.
 - **After a cloud.** Once one has been told, its patch's going is news, however briefly it showed, unless the body has changed color since the latest cloud. An earlier change of color, or switching guidance off, doesn't prevent it. Like any "Patch gone", it's replaced by a new flash, and goes stale after 10 s.
-- **Order.** A cloud that's due comes after the empty burette, and before news of the patch. Telling it discards a waiting flash, but not "lingering". It interrupts news of the patch and the reminder, and a huge cloud interrupts a wide one. A lasting change or "Turning" interrupts a cloud or the reminder.
+- **Order.** A cloud that's due comes after the empty burette, and before news of the patch. Telling it discards a waiting flash, but not "lingering". It interrupts news of the patch, and a huge cloud interrupts a wide one. It comes before a reminder that hasn't begun, but doesn't interrupt one. A lasting change or "Turning" interrupts a cloud or the reminder.
 - **Fewer flashes.** A flash that begins less than 5 s after a flash or a cloud was told is never said. It's dropped if guidance is on at any moment while it waits, and switching guidance off doesn't bring it back. It still replaces older news of the patch, and may still linger and go.
 - **Single drops.** A drop released by hand ends all these 5-second pauses, even while guidance is off. Trying an empty burette ends none.
 - **The reminder** to swirl is due while the flask is still and the patch has shown for at least 3 s without a break, unless it was told less than 10 s ago. It comes last, and interrupts nothing.

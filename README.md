@@ -163,8 +163,8 @@ Here, "told" and "said" mean the news from `next_observation`. The repeat has it
 **Guidance**
 - A cloud that's told is there at that moment, with that size and color, and `cloud_size` is the size that's there.
 - With guidance on, a wide or huge cloud is due unless something holds it back, and only two things can. One is a cloud of its size or larger that was told in the last 5 s. The other is a change in the body's color with no drop since. Just after a drop by hand, neither does. That nothing else cuts the 5 s short is only tested.
-- Only a cloud that's due is told, and only news of the whole flask or the burette comes before it. You're asked to interrupt news of the patch or the reminder for it, and a wide cloud for a huge one.
-- The reminder is told only if the flask is still and its patch shows.
+- Only a cloud that's due is told, and only news of the whole flask or the burette comes before it. You're asked to interrupt news of the patch for it, and a wide cloud for a huge one.
+- The reminder is told only if the flask is still and its patch shows. You're asked to interrupt it exactly when the next news is that the whole flask has changed color.
 - Guidance changes no drop, color or lasting change, however it's switched and whenever speech is free ([neutrality.stet](neutrality.stet)). It's off until you switch it. While it's off, no cloud or reminder is told, and its pauses have no effect.
 
 **The repeat**

@@ -154,9 +154,9 @@ fn Model.should_interrupt(self, speaking: Kind) -> Bool {
   has_body_news = @unguided.should_interrupt(:flash)
   match speaking {
     :lasting | :overtaken | :turning | :burette_empty => @unguided.should_interrupt(speaking)
-    :huge_cloud => has_body_news
+    :reminder | :huge_cloud => has_body_news
     :wide_cloud => has_body_news or @cloud_due()?.kind == :huge_cloud
-    :flash | :lingering | :faded | :reminder => has_body_news or @cloud_due() is not none
+    :flash | :lingering | :faded => has_body_news or @cloud_due() is not none
   }
 }
 

@@ -180,9 +180,9 @@ pub fn Narrator.should_interrupt(self, speaking: Kind, size: CloudSize) -> Bool 
     // These are only said once, so cutting one short would lose it.
     :lasting | :overtaken | :burette_empty => false
     :turning => has_change
-    :huge_cloud => has_body_news
+    :huge_cloud | :reminder => has_body_news
     :wide_cloud => has_body_news or (size == :huge and @guide.is_cloud_due(size))
-    :flash | :lingering | :faded | :reminder => has_body_news or @guide.is_cloud_due(size)
+    :flash | :lingering | :faded => has_body_news or @guide.is_cloud_due(size)
   }
 }
 

@@ -172,13 +172,13 @@ test "a cloud comes before a lingering patch or its end, which are still told" {
     == "Huge cloud, green. Patch gone, still yellow."
 }
 
-test "a cloud that's due interrupts news of the patch, a smaller cloud and the reminder" {
+test "a cloud that's due interrupts news of the patch and a smaller cloud, but not the reminder" {
   narrator = guided("yellow")
   expect Kind.all.filter(kind => narrator.should_interrupt(kind, :patch)).is_empty()
   expect Kind.all.filter(kind => narrator.should_interrupt(kind, :wide))
-    == [:flash, :lingering, :faded, :reminder]
+    == [:flash, :lingering, :faded]
   expect Kind.all.filter(kind => narrator.should_interrupt(kind, :huge))
-    == [:flash, :lingering, :faded, :wide_cloud, :reminder]
+    == [:flash, :lingering, :faded, :wide_cloud]
 }
 
 test "once the body changes color, no cloud is told until a later drop" {

@@ -406,7 +406,7 @@ export fn Titration.should_interrupt(self, speaking: Kind) -> Bool {
   }
 
   // **Cloud first.**
-  claim if @is_cloud_due() and speaking is :flash | :lingering | :faded | :reminder { result }
+  claim if @is_cloud_due() and speaking is :flash | :lingering | :faded { result }
   claim if @is_cloud_due() and @has_huge_cloud() and speaking == :wide_cloud { result }
 
   @narrator.should_interrupt(speaking, if @narrator.guide.is_on { @cloud_size() } else { :nothing })
