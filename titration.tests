@@ -669,3 +669,21 @@ test "a cloud isn't repeated once it has another color" {
   while lab.cloud().color == "pink" { lab.advance(10) }
   expect lab.cloud() == Cloud { size, color: "faint pink" } and lab.repeat_observation() is none
 }
+
+test "a cloud that has shrunk is repeated as past, and a new one interrupts that" {
+  var student = guided_from(416, :gentle)
+  expect student.lab.release_drop()
+  student.ask_again_at(1000)
+  expect student.lab.cloud_size() == :wide
+
+  student.listen_until(1200)
+  expect student.lab.release_drop()
+  student.listen_until(60_000)
+  expect student.heard == [
+    "0.02 Huge cloud, pink.",
+    "1.00 Earlier, a huge cloud, pink.",
+    "1.22 Huge cloud, pink. (interrupting)",
+    "2.12 Patch lingering, pink.",
+    "2.98 Now faint pink, and it stays. (interrupting)",
+  ]
+}
