@@ -379,6 +379,9 @@ export fn Titration.repeat_observation(self) -> Observation? {
   // **True to life.**
   claim if result is some(heard) and heard.kind is :wide_cloud | :huge_cloud { @has_cloud(heard) }
 
+  // A student who has missed something is never told that there was nothing.
+  claim (result is none) == (@narrator.last_told is none)
+
   // **Hear it again.** The answer is what was told last, unless that would break one of those two.
   claim result == match @narrator.last_told {
     some(told)
