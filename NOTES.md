@@ -1,9 +1,7 @@
 # Notes
 
 ## Open questions
-The ticket asks for a repeat word for word. In two cases that would break a rule that must always hold, so the rule is kept.
-- **What's the repeat of "Now faint pink, and it stays." once more drops have undone it, or are about to?** Those words would break rule 2. Here it's "Earlier, it was all faint pink.", as it is when that news is told late.
-- **What's the repeat of a cloud that has gone, or has another size or color?** Its words would break rule 7, so here there's nothing to repeat. Swirling shrinks a cloud quickly, so a student who missed one will often get nothing. Should there be new words for that, such as "Earlier, a huge cloud, pink."?
+None.
 
 ## Rules that must always hold
 1. The volume delivered is exactly the whole drops that fell, and all of it is in the flask.
@@ -12,7 +10,7 @@ The ticket asks for a repeat word for word. In two cases that would break a rule
 4. The size, and all that's said, tell no more about the unknown than there is to see, which includes a rim, and the cloud's size and color. The timing of the words may hint at it, and so may the pitch, in its steps of 0.1 pH. Nothing is random.
 5. The color changes at the drop where it would at a real bench, and doesn't flicker between two names.
 6. What happens doesn't depend on how often the program updates the simulation.
-7. A cloud that I'm told of is there at that moment, with that size and color. One that's due is never passed over for lesser news.
+7. A cloud that I'm told of is there at that moment, with that size and color, unless a repeat says that it was earlier. One that's due is never passed over for lesser news.
 8. Guidance changes no drop, color or lasting change, whatever the frame rate. If it's never switched on, I hear exactly what I would from a library without it.
 9. Asking for a repeat changes nothing else. The drops, the colors and the news that's due are just as if I hadn't asked.
 10. When "Patch gone" is news, the flask keeps that color until another drop falls.
@@ -44,9 +42,9 @@ It's off at first, and can be switched at any time. All but the size and a told 
 
 ### The repeat
 It can be asked for at any time and as often as the student likes, with guidance on or off.
-- It's the observation that the program was given last, of any kind, with the same kind, color and words, whether or not speech got to its end. There's none until one has been given, and asking for news when there's none leaves it as it was.
-- A `lasting` change is repeated as `overtaken` unless the flask has that color now and swirling can't undo it (rule 2).
-- A cloud is repeated only while there's one of that size and color, and otherwise the answer is none (rule 7). If such a cloud comes back before other news is told, so does the repeat.
+- It's the observation that the program was given last, of any kind, with the same kind, color and words, whether or not speech got to its end. There's none only until one has been given, and asking for news when there's none leaves it as it was.
+- A `lasting` change is repeated as `overtaken`, as in "Earlier, it was all pink.", unless the flask has that color now and swirling can't undo it (rule 2).
+- A cloud that has gone, or has another size or color, is repeated as `past_wide_cloud` or `past_huge_cloud`, with the color that was told (rule 7). Those are never news, and news interrupts them as it does a flash. If the cloud comes back before other news is told, so do its own words.
 - Every other kind is repeated as it was, even if the flask has moved on, and so is a cloud or the reminder after guidance is switched off.
 - A repeat isn't news. It takes nothing that's waiting, and starts and ends no pause.
-- The small caller's `a` speaks it at once, in place of whatever is being spoken. It takes the usual time, and news interrupts it as it would any observation of its kind. If there's none, the caller prints "[nothing to repeat]", and speech goes on.
+- The small caller's `a` speaks it at once, in place of whatever is being spoken. It takes the usual time, and news interrupts it as it would any observation of its kind. If there's none, the caller prints "[nothing to repeat]".

@@ -76,7 +76,7 @@ A student who misses an observation can ask for it again, as often as they like,
      22.0 s  Earlier, it was all faint pink.
      23.8 s  Now pink, and it stays.
 
-The repeat is the last observation, word for word, with two exceptions. A color isn't said to stay once more drops have undone it or are about to, as at 22 s. And if a cloud has gone, or has another size or color, there's nothing to repeat. Anything else is repeated even if the flask has moved on.
+The repeat is the last observation, word for word, with two exceptions. A color isn't said to stay once more drops have undone it or are about to, as at 22 s. And a cloud that has gone, or has another size or color, comes back as "Earlier, a wide cloud, pink." or "Earlier, a huge cloud, pink." Anything else is repeated even if the flask has moved on.
 
 ## Call it
 Include [hosts/cpp/titration.hpp](hosts/cpp/titration.hpp), and link as above.
@@ -117,7 +117,7 @@ A real program does this in each frame, as `run_frame` does in tutor.cpp:
 3. If speech is free, or `should_interrupt` is true of the kind that's being spoken, speak `next_observation` at once. Don't keep a queue of your own, since each is worded for its moment.
 4. Play `pitches`, which are in hertz. pH 7 is 440, and four units of pH are an octave.
 
-When the student asks to hear it again, speak `repeat_observation` at once, in place of what's being spoken, and give its kind to `should_interrupt` as usual. If there's none, let speech go on. Ask each time, and don't replay words that you've kept, since they may no longer be true.
+When the student asks to hear it again, speak `repeat_observation` at once, in place of what's being spoken, and give its kind to `should_interrupt` as usual. There's none only before the first observation. Ask each time, and don't replay words that you've kept, since they may no longer be true.
 
 `flask_color` and `delivered_microliters` answer the student's questions at any time. So does `cloud_size`, which is `huge`, `wide`, `patch` or `none` (`nothing` in C and Stet). It can drive a tone, with or without guidance.
 
@@ -138,7 +138,12 @@ These are the observations, most important first. For another language, build yo
 | faded | Patch gone, still colorless. | It's dropped after 10 s, or for newer news |
 | reminder | Swirl the flask. | It's told only if it's still needed |
 
-The clouds and the reminder are news only with guidance.
+The clouds and the reminder are news only with guidance. Two more kinds come only as repeats, and news interrupts them as it does a flash.
+
+| Kind | Text |
+|-|-|
+| past_wide_cloud | Earlier, a wide cloud, pink. |
+| past_huge_cloud | Earlier, a huge cloud, pink. |
 
 The solutions are ideal and at 25 °C, with no carbon dioxide from the air. Indicators don't affect the pH, or pale as they're diluted. The mixing times are plausible, and weren't measured.
 
@@ -163,12 +168,12 @@ Here, "told" and "said" mean the news from `next_observation`. The repeat has it
 **Guidance**
 - A cloud that's told is there at that moment, with that size and color, and `cloud_size` is the size that's there.
 - With guidance on, a wide or huge cloud is due unless something holds it back, and only two things can. One is a cloud of its size or larger that was told in the last 5 s. The other is a change in the body's color with no drop since. Just after a drop by hand, neither does. That nothing else cuts the 5 s short is only tested.
-- Only a cloud that's due is told, and only news of the whole flask or the burette comes before it. You're asked to interrupt news of the patch for it, and a wide cloud for a huge one.
+- Only a cloud that's due is told, and only news of the whole flask or the burette comes before it. You're asked to interrupt news of the patch or a past cloud for it, and a wide cloud for a huge one.
 - The reminder is told only if the flask is still and its patch shows. You're asked to interrupt it exactly when the next news is that the whole flask has changed color.
 - Guidance changes no drop, color or lasting change, however it's switched and whenever speech is free ([neutrality.stet](neutrality.stet)). It's off until you switch it. While it's off, no cloud or reminder is told, and its pauses have no effect.
 
 **The repeat**
-- It has the kind and color of the last observation, and is none until there has been one. There are just two exceptions. A color that swirling might take away, or that has gone, comes back as `overtaken`. A cloud that's no longer there, with that size and color, gives none.
+- It has the kind and color of the last observation, and is none only until there has been one. There are just two exceptions. A color that swirling might take away, or that has gone, comes back as `overtaken`. A cloud that's no longer there, with that size and color, comes back as `past_wide_cloud` or `past_huge_cloud`, which are never news.
 - Asking for it changes nothing in the library.
 
 **The unknown** ([secrecy.stet](secrecy.stet))

@@ -147,7 +147,9 @@ fn Model.repeat(self) -> Observation? {
   }
 
   if is_true { return heard }
-  if heard.kind == :lasting { Observation { kind: :overtaken, color: heard.color } } else { none }
+  if heard.kind == :wide_cloud { return Observation { ..heard, kind: :past_wide_cloud } }
+  if heard.kind == :huge_cloud { return Observation { ..heard, kind: :past_huge_cloud } }
+  Observation { ..heard, kind: :overtaken }
 }
 
 fn Model.should_interrupt(self, speaking: Kind) -> Bool {
@@ -157,6 +159,7 @@ fn Model.should_interrupt(self, speaking: Kind) -> Bool {
     :reminder | :huge_cloud => has_body_news
     :wide_cloud => has_body_news or @cloud_due()?.kind == :huge_cloud
     :flash | :lingering | :faded => has_body_news or @cloud_due() is not none
+    :past_wide_cloud | :past_huge_cloud => @should_interrupt(:flash)
   }
 }
 

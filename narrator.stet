@@ -45,6 +45,10 @@ pub type Kind =
   // The patch is slow to fade in a flask that's still. The color is the body's. It's told only with
   // guidance.
   | reminder
+  // The wide cloud that was told had this color, but has gone or changed. It's only ever a repeat.
+  | past_wide_cloud
+  // The same, for a huge cloud.
+  | past_huge_cloud
 
 pub data Observation { kind: Kind, color: Text }
 
@@ -61,6 +65,8 @@ export fn Observation.text(self) -> Text {
     :wide_cloud => "Wide cloud, {@color}."
     :huge_cloud => "Huge cloud, {@color}."
     :reminder => "Swirl the flask."
+    :past_wide_cloud => "Earlier, a wide cloud, {@color}."
+    :past_huge_cloud => "Earlier, a huge cloud, {@color}."
   }
 }
 
@@ -121,16 +127,18 @@ pub fn Narrator.next(edit self, sight: Sight, cloud: Cloud, is_still: Bool) -> O
   news
 }
 
-// Returns what was told last, but never says that a color stays, or that a cloud is there, once
-// that's no longer so.
+// Returns what was told last. A color that no longer stays, or a cloud that's no longer there, is
+// put in the past tense.
 pub fn Narrator.repeat(self, sight: Sight, cloud: Cloud) -> Observation? {
   told = try @last_told
-  match told.kind {
-    :lasting if not sight.stays(told.color) => Observation { ..told, kind: :overtaken }
-    :wide_cloud if cloud.size != :wide or cloud.color != told.color => none
-    :huge_cloud if cloud.size != :huge or cloud.color != told.color => none
-    else => told
+  kind: Kind = match told.kind {
+    :lasting if not sight.stays(told.color) => :overtaken
+    :wide_cloud if cloud.size != :wide or cloud.color != told.color => :past_wide_cloud
+    :huge_cloud if cloud.size != :huge or cloud.color != told.color => :past_huge_cloud
+    else => told.kind
   }
+
+  Observation { ..told, kind }
 }
 
 fn Narrator.take_news(edit self, sight: Sight, cloud: Cloud, is_still: Bool) -> Observation? {
@@ -182,7 +190,8 @@ pub fn Narrator.should_interrupt(self, speaking: Kind, size: CloudSize) -> Bool 
     :turning => has_change
     :huge_cloud | :reminder => has_body_news
     :wide_cloud => has_body_news or (size == :huge and @guide.is_cloud_due(size))
-    :flash | :lingering | :faded => has_body_news or @guide.is_cloud_due(size)
+    :flash | :lingering | :faded | :past_wide_cloud | :past_huge_cloud =>
+      has_body_news or @guide.is_cloud_due(size)
   }
 }
 

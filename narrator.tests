@@ -127,7 +127,16 @@ fn kinds_interrupted_by(sight: Sight) -> List<Kind> {
 }
 
 test "news of the whole flask interrupts only what's less important" {
-  lesser: List<Kind> = [:flash, :lingering, :faded, :wide_cloud, :huge_cloud, :reminder]
+  lesser: List<Kind> = [
+    :flash,
+    :lingering,
+    :faded,
+    :wide_cloud,
+    :huge_cloud,
+    :reminder,
+    :past_wide_cloud,
+    :past_huge_cloud,
+  ]
   expect kinds_interrupted_by(settled("blue")) == [Kind.turning] + lesser
   expect kinds_interrupted_by(passing("green")) == lesser
   expect kinds_interrupted_by(patched(settled("yellow"), "blue")).is_empty()
@@ -172,13 +181,13 @@ test "a cloud comes before a lingering patch or its end, which are still told" {
     == "Huge cloud, green. Patch gone, still yellow."
 }
 
-test "a cloud that's due interrupts news of the patch and a smaller cloud, but not the reminder" {
+test "a cloud that's due interrupts the patch's news and a smaller or past cloud, but not the reminder" {
   narrator = guided("yellow")
   expect Kind.all.filter(kind => narrator.should_interrupt(kind, :patch)).is_empty()
   expect Kind.all.filter(kind => narrator.should_interrupt(kind, :wide))
-    == [:flash, :lingering, :faded]
+    == [:flash, :lingering, :faded, :past_wide_cloud, :past_huge_cloud]
   expect Kind.all.filter(kind => narrator.should_interrupt(kind, :huge))
-    == [:flash, :lingering, :faded, :wide_cloud]
+    == [:flash, :lingering, :faded, :wide_cloud, :past_wide_cloud, :past_huge_cloud]
 }
 
 test "once the body changes color, no cloud is told until a later drop" {

@@ -321,7 +321,8 @@ export fn Titration.next_observation(edit self) -> Observation? {
       :huge_cloud => heard.color == @part_color(3) and @has_huge_cloud()
       :reminder =>
         heard.color == @flask_color() and heard.color != @patch_color() and @swirl == :still
-      :overtaken | :flash => true  // These are about the past.
+      :overtaken | :flash => true                   // These are about the past.
+      :past_wide_cloud | :past_huge_cloud => false  // These are never news.
     }
   }
 
@@ -371,7 +372,8 @@ export fn Titration.next_observation(edit self) -> Observation? {
 
 // Returns the last observation again, for a student who missed it, or none if there hasn't been
 // one. Speak it at once. A lasting change that more drops have undone, or are about to, comes back
-// as `overtaken`. A cloud that's no longer there, with that size and color, gives none.
+// as `overtaken`. A cloud that's no longer there, with that size and color, comes back as
+// `past_wide_cloud` or `past_huge_cloud`.
 export fn Titration.repeat_observation(self) -> Observation? {
   // **No false end point.**
   claim if result is some(heard) and heard.kind == :lasting { @will_keep(heard.color) }
@@ -382,16 +384,16 @@ export fn Titration.repeat_observation(self) -> Observation? {
   // A student who has missed something is never told that there was nothing.
   claim (result is none) == (@narrator.last_told is none)
 
-  // **Hear it again.** The answer is what was told last, unless that would break one of those two.
-  claim result == match @narrator.last_told {
-    some(told)
-      if told.kind == :lasting
-        and not (told.color == @flask_color() and @is_settled()) => Observation {
-          kind: :overtaken,
-          color: told.color,
-        }
-    some(told) if told.kind is :wide_cloud | :huge_cloud and not @has_cloud(told) => none
-    else => @narrator.last_told
+  // **Hear it again.** The answer is what was told last, but in the past tense if it would break
+  // one of the first two claims.
+  claim if @narrator.last_told is some(told) and result is some(heard) {
+    heard.color == told.color
+      and heard.kind == match told.kind {
+        :lasting if not (told.color == @flask_color() and @is_settled()) => :overtaken
+        :wide_cloud if not @has_cloud(told) => :past_wide_cloud
+        :huge_cloud if not @has_cloud(told) => :past_huge_cloud
+        else => told.kind
+      }
   }
 
   @narrator.repeat(look(@burette, @flask, @curve, @chart), @cloud())
@@ -409,7 +411,11 @@ export fn Titration.should_interrupt(self, speaking: Kind) -> Bool {
   }
 
   // **Cloud first.**
-  claim if @is_cloud_due() and speaking is :flash | :lingering | :faded { result }
+  claim if @is_cloud_due()
+      and speaking is :flash | :lingering | :faded | :past_wide_cloud | :past_huge_cloud {
+    result
+  }
+
   claim if @is_cloud_due() and @has_huge_cloud() and speaking == :wide_cloud { result }
 
   @narrator.should_interrupt(speaking, if @narrator.guide.is_on { @cloud_size() } else { :nothing })

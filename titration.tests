@@ -644,22 +644,24 @@ test "a repeat doesn't say that a color stays once another drop has doomed it" {
   expect lab.repeat_observation()?.text() == "Now pink, and it stays."
 }
 
-test "a cloud is repeated only while it has that size, with guidance on or off" {
+test "a cloud is repeated as past unless it has that size, with guidance on or off" {
   var lab = guided_from(414, :gentle).lab
   expect lab.release_drop() and lab.all_said() == "Wide cloud, pink."
 
   lab.set_guidance(each(true, false))
   expect lab.repeat_observation()?.text() == "Wide cloud, pink."
-  expect lab.release_drop() and lab.cloud_size() == :huge and lab.repeat_observation() is none
+  expect lab.release_drop() and lab.cloud_size() == :huge
+  expect lab.repeat_observation()?.text() == "Earlier, a wide cloud, pink."
 
   while lab.cloud_size() == :huge { lab.advance(10) }
   expect lab.repeat_observation()?.text() == "Wide cloud, pink."
 
   lab.advance(10_000)
-  expect lab.cloud_size() == :nothing and lab.repeat_observation() is none
+  expect lab.cloud_size() == :nothing
+  expect lab.repeat_observation()?.text() == "Earlier, a wide cloud, pink."
 }
 
-test "a cloud isn't repeated once it has another color" {
+test "a cloud that has another color now is repeated as past, with the color that was told" {
   var lab = guided_from(each(410, 416), :gentle).lab
   expect lab.release_drop()
   told = lab.next_observation()
@@ -667,7 +669,8 @@ test "a cloud isn't repeated once it has another color" {
   expect told?.color == "pink" and lab.repeat_observation() == told
 
   while lab.cloud().color == "pink" { lab.advance(10) }
-  expect lab.cloud() == Cloud { size, color: "faint pink" } and lab.repeat_observation() is none
+  expect lab.cloud() == Cloud { size, color: "faint pink" }
+  expect lab.repeat_observation()?.text() == "Earlier, a {size} cloud, pink."
 }
 
 test "a cloud that has shrunk is repeated as past, and a new one interrupts that" {

@@ -23,11 +23,9 @@ diff hosts/cpp/guided_lesson.txt dist/guided_lesson.txt
 echo 'a s 417d 10. d 2. a 8. a 2. d a 3.' | dist/tutor > dist/repeated_lesson.txt
 diff hosts/cpp/repeated_lesson.txt dist/repeated_lesson.txt
 
-# The cloud changes color while it's being spoken. So there's nothing to repeat, and speech goes on.
-echo 'v 399d 70. g s f 1. c d 3.' | dist/tutor > dist/unrepeated.txt
-echo 'v 399d 70. g s f 1. c a d 3.' | dist/tutor > dist/repeated.txt
-grep -qF '71.0 s  [nothing to repeat]' dist/repeated.txt
-grep -vF '[nothing to repeat]' dist/repeated.txt | diff dist/unrepeated.txt -
+# A cloud that has gone or changed color is repeated as past, even while it's being spoken.
+echo 'g s 415d 20. d . a' | dist/tutor | grep -qF '21.0 s  Earlier, a wide cloud, pink.'
+echo 'v 399d 70. g s f 1. c a d 3.' | dist/tutor | grep -qF '71.0 s  Earlier, a huge cloud, faint pink. (interrupting)'
 
 # Guidance that's switched off again leaves no trace.
 echo '2g s f 40. c 5. r 16d 9. d 4. d p 4. r' | dist/tutor | grep -v guidance | diff hosts/cpp/lesson.txt -

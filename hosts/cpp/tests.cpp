@@ -165,11 +165,15 @@ static void guidance_tells_each_size_of_cloud() {
 
   release_drops(lab, 1);
   EXPECT(lab.should_interrupt(Kind::wide_cloud) && !lab.should_interrupt(Kind::huge_cloud));
+  EXPECT(is(lab.repeat_observation(), Kind::past_wide_cloud, "pink", "Earlier, a wide cloud, pink."));
   EXPECT(says(lab, Kind::huge_cloud, "pink", "Huge cloud, pink."));
 
   lab.set_guidance(false);
   release_drops(lab, 1);
   EXPECT(lab.cloud_size() == CloudSize::huge && !lab.next_observation());
+
+  lab.advance(600'000);
+  EXPECT(is(lab.repeat_observation(), Kind::past_huge_cloud, "pink", "Earlier, a huge cloud, pink."));
 }
 
 static void guidance_reminds_the_student_to_swirl() {

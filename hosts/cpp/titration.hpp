@@ -31,6 +31,8 @@ enum class Kind : titration_Kind {
   wide_cloud = titration_Kind_wide_cloud,
   huge_cloud = titration_Kind_huge_cloud,
   reminder = titration_Kind_reminder,
+  past_wide_cloud = titration_Kind_past_wide_cloud,
+  past_huge_cloud = titration_Kind_past_huge_cloud,
 };
 
 enum class CloudSize : titration_CloudSize {
