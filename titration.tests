@@ -690,3 +690,40 @@ test "a cloud that has shrunk is repeated as past, and a new one interrupts that
     "2.98 Now faint pink, and it stays. (interrupting)",
   ]
 }
+
+// The last drop spreads through a still flask, and the student hears this.
+const slow_end_point: List<Text> = [
+  "0.02 Huge cloud, pink.",
+  "1.50 Patch lingering, pink.",
+  "3.00 Swirl the flask.",
+  "5.02 Huge cloud, pink.",
+  "10.02 Huge cloud, pink.",
+  "13.00 Swirl the flask.",
+  "15.02 Huge cloud, pink.",
+  "20.02 Huge cloud, faint pink.",
+  "23.00 Swirl the flask.",
+  "25.02 Huge cloud, faint pink.",
+  "26.96 Now faint pink, and it stays.",
+]
+
+test "no reminder takes the end point's place as the repeat" {
+  var student = guided_from(417, :still)
+  expect student.lab.release_drop()
+  student.ask_again_at(40_000)
+  student.listen_until(120_000)
+  expect student.heard == slow_end_point + ["40.00 Now faint pink, and it stays."]
+}
+
+test "a drop after the end point brings the reminder back" {
+  var student = guided_from(417, :still)
+  expect student.lab.release_drop()
+  student.listen_until(30_000)
+  expect student.lab.release_drop()
+  student.listen_until(120_000)
+  expect student.heard
+    == slow_end_point + [
+      "30.02 Huge cloud, pink.",
+      "33.00 Swirl the flask.",
+      "33.54 Now pink, and it stays. (interrupting)",
+    ]
+}
