@@ -142,6 +142,29 @@ test "a student who waits after a cloud hears how it ended" (
   }
 }
 
+type Handful = Int where 1 <= it <= 15
+
+test "no reminder follows a lasting change that the last drops bring" (
+  flask: Flask,
+  steps: List<Step>,
+  last_drops: Handful,
+) {
+  set_time_limit(120s)
+  var titration = Titration.new(flask.setup()), has_changed = false
+  ending: List<Step> = [:flow(0), :swirl(:still), :guide(true)]
+  for step in steps + ending { _ = perform(edit titration, step) }
+  _ = changes_heard(edit titration)
+  for _ in 0..last_drops { _ = titration.release_drop() }
+
+  for _ in 0..90 {
+    titration.advance(1000)
+    while titration.next_observation() is some(heard) {
+      if has_changed { expect heard.kind != :reminder }
+      if heard.kind == :lasting { has_changed = true }
+    }
+  }
+}
+
 test "slow speech tells the same lasting changes as instant speech" (
   flask: Flask,
   steps: List<Step>,
