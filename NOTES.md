@@ -38,7 +38,7 @@ It's off at first, and can be switched at any time. All but the size and a told 
 - **Order.** A cloud that's due comes after the empty burette, and before news of the patch. Telling it discards a waiting flash, but not "lingering". It interrupts news of the patch, and a huge cloud interrupts a wide one. It comes before a reminder that hasn't begun, but doesn't interrupt one. A lasting change or "Turning" interrupts a cloud or the reminder.
 - **Fewer flashes.** A flash that begins less than 5 s after a flash or a cloud was told is never said. It's dropped if guidance is on at any moment while it waits, and switching guidance off doesn't bring it back. It still replaces older news of the patch, and may still linger and go.
 - **Single drops.** A drop released by hand ends all these 5-second pauses, even while guidance is off. Trying an empty burette ends none.
-- **The reminder** to swirl is due while the flask is still and the patch has shown for at least 3 s without a break, unless it was told less than 10 s ago. It comes last, and interrupts nothing.
+- **The reminder** to swirl is due while the flask is still and the patch has shown for at least 3 s without a break, unless it was told less than 10 s ago. Once a lasting change has happened, told or not, it isn't due until a later drop falls, as for clouds. "Turning" doesn't hold it back. It comes last, and interrupts nothing.
 
 ### The repeat
 It can be asked for at any time and as often as the student likes, with guidance on or off.

@@ -32,6 +32,8 @@ type Model {
   told: List<Told> = [],
   patch_began_ms: Int = 0,
   drops_at_body_change: Int? = none,
+  is_color_changing: Bool = false,
+  drops_at_lasting_change: Int? = none,
   is_flash_early: Bool = false,
   is_flash_lost: Bool = false,
   last_heard: Observation? = none,
@@ -55,6 +57,8 @@ fn Model.color_of(self, parts: Int) -> Text {
 }
 
 fn Model.body(self) -> Text { @chart.color_at(@curve.ph_at(@flask.mixed)) }
+
+fn Model.is_settled(self) -> Bool { @color_of(1) == @body() }
 
 fn Model.size(self) -> CloudSize {
   if @color_of(3) != @body() { return :huge }
@@ -102,6 +106,12 @@ fn Model.follow(edit self, elapsed_ms: u16) {
     @flashes.dismiss()
     (@has_told_cloud, @cloud_gone_ms) = (false, none)
     @drops_at_body_change = Int(@unguided.drops_released())
+    @is_color_changing = true
+  }
+
+  if @is_color_changing and @is_settled() {
+    @is_color_changing = false
+    @drops_at_lasting_change = Int(@unguided.drops_released())
   }
 }
 
@@ -128,6 +138,8 @@ fn Model.next(edit self) -> Observation? {
     some(:flash(_)) | none => {}
   }
 
+  if @drops_at_lasting_change == Int(@unguided.drops_released()) { return none }
+
   has_shown = @flashes.is_showing and @now_ms - @patch_began_ms >= 3000
   if @is_on and @swirl == :still and has_shown and not @was_told([:reminder], 10_000) {
     return Observation { kind: :reminder, color: @body() }
@@ -139,8 +151,7 @@ fn Model.next(edit self) -> Observation? {
 fn Model.repeat(self) -> Observation? {
   heard = try @last_heard
   is_true = match heard.kind {
-    :lasting => @body() == heard.color
-      and @chart.is_one_color(@curve.ph_at(@flask.mixed), @curve.ph_at(@flask.added))
+    :lasting => @body() == heard.color and @is_settled()
     :wide_cloud => @size() == :wide and @color_of(10) == heard.color
     :huge_cloud => @size() == :huge and @color_of(3) == heard.color
     else => true

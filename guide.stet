@@ -30,7 +30,10 @@ pub type Guide {
   is_flash_early: Bool = false,
 
   // True if no drop has fallen since the body changed color.
-  pub readonly awaits_drop: Bool = false,
+  pub readonly cloud_awaits_drop: Bool = false,
+
+  // True if no drop has fallen since a lasting change, so that swirling can't alter the color.
+  pub readonly reminder_awaits_drop: Bool = false,
 }
 
 pub fn Guide.new() -> Guide { Guide {} }
@@ -47,11 +50,13 @@ pub fn Guide.watch(edit self, elapsed_ms: u16) {
 
 // A drop that's released by hand gets its own news.
 pub fn Guide.note_drop(edit self, is_by_hand: Bool) {
-  @awaits_drop = false
+  (@cloud_awaits_drop, @reminder_awaits_drop) = (false, false)
   if is_by_hand { (@flash_pause, @wide_pause, @huge_pause) = (0, 0, 0) }
 }
 
-pub fn Guide.note_body_change(edit self) { @awaits_drop = true }
+pub fn Guide.note_body_change(edit self) { @cloud_awaits_drop = true }
+
+pub fn Guide.note_lasting_change(edit self) { @reminder_awaits_drop = true }
 
 pub fn Guide.note_flash_begun(edit self) {
   @is_flash_early = @flash_pause > 0
@@ -71,7 +76,7 @@ pub fn Guide.note_reminder_told(edit self) { @reminder_pause = reminder_pause_ms
 pub fn Guide.silences_flash(self) -> Bool { @is_on and @is_flash_early }
 
 pub fn Guide.is_cloud_due(self, size: CloudSize) -> Bool {
-  if not @is_on or @awaits_drop { return false }
+  if not @is_on or @cloud_awaits_drop { return false }
 
   match size {
     :nothing | :patch => false
@@ -81,7 +86,9 @@ pub fn Guide.is_cloud_due(self, size: CloudSize) -> Bool {
 }
 
 pub fn Guide.is_reminder_due(self, is_patch_showing: Bool, is_still: Bool) -> Bool {
-  @is_on and is_still and is_patch_showing and @patch_wait == 0 and @reminder_pause == 0
+  if not @is_on or @reminder_awaits_drop { return false }
+
+  is_still and is_patch_showing and @patch_wait == 0 and @reminder_pause == 0
 }
 
 // Returns true if time alone may change what's due.

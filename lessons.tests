@@ -3,7 +3,7 @@
 import ./chart { Indicator }
 import ./chemistry { Solute }
 import ./flask { Swirl }
-import ./narrator { Observation }
+import ./narrator { Kind, Observation }
 import ./samples {
   acetic, ammonia, fading_pink, hydrochloric, hydroxide, methyl_orange, palette, phenolphthalein,
   phosphoric, thymol_blue,
@@ -150,7 +150,7 @@ test "no reminder follows a lasting change that the last drops bring" (
   last_drops: Handful,
 ) {
   set_time_limit(120s)
-  var titration = Titration.new(flask.setup()), has_changed = false
+  var titration = Titration.new(flask.setup()), kinds = List<Kind>()
   ending: List<Step> = [:flow(0), :swirl(:still), :guide(true)]
   for step in steps + ending { _ = perform(edit titration, step) }
   _ = changes_heard(edit titration)
@@ -158,11 +158,10 @@ test "no reminder follows a lasting change that the last drops bring" (
 
   for _ in 0..90 {
     titration.advance(1000)
-    while titration.next_observation() is some(heard) {
-      if has_changed { expect heard.kind != :reminder }
-      if heard.kind == :lasting { has_changed = true }
-    }
+    while titration.next_observation() is some(heard) { kinds.push(heard.kind) }
   }
+
+  if kinds.find(:lasting) is some(at) { expect not kinds[at..].has(:reminder) }
 }
 
 test "slow speech tells the same lasting changes as instant speech" (

@@ -112,7 +112,11 @@ pub fn Narrator.watch(edit self, sight: Sight, elapsed_ms: u16) {
   }
 
   if sight.will_last {
-    if @turning is not none or sight.flask != @lasting_color() { @changes.push(sight.flask) }
+    if @turning is not none or sight.flask != @lasting_color() {
+      @changes.push(sight.flask)
+      @guide.note_lasting_change()
+    }
+
     @turning = none
   } else if sight.flask != @body_color() {
     @turning = sight.flask

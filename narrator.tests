@@ -300,3 +300,19 @@ test "the reminder counts the time before guidance, and outlasts a change of the
   narrator.note_drop(is_by_hand: true)
   expect narrator.describe([turned], is_still: true) == ""
 }
+
+test "after a lasting change, the reminder waits for a later drop" {
+  var narrator = Narrator.new("yellow")
+  changed = patched(settled("green"), "blue")
+
+  // The body may have had that color already, on its way through others that were too brief to see.
+  narrator.watch(each(flashing, patched(passing("green"), "blue")), 10)
+  narrator.note_drop(is_by_hand: false)
+  expect narrator.describe([changed, changed, changed]) == "Now green, and it stays."
+
+  narrator.set_guidance(true)
+  expect narrator.describe([changed], is_still: true) == ""
+
+  narrator.note_drop(is_by_hand: each(false, true))
+  expect narrator.describe([changed], is_still: true) == "Swirl the flask."
+}

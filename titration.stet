@@ -105,9 +105,9 @@ pub type Titration {
   // **Cloud first.** Only a change in the body's color makes clouds wait for a drop, and a later
   // drop ends the wait.
   claim every method except [advance] {
-    @narrator.guide.awaits_drop
+    @narrator.guide.cloud_awaits_drop
       == (@flask_color() != old @flask_color()
-        or (old @narrator.guide.awaits_drop and @flask.added == old @flask.added))
+        or (old @narrator.guide.cloud_awaits_drop and @flask.added == old @flask.added))
   }
 
   // **Cloud first.** Only speech can start a cloud's pause, or make it longer.
@@ -175,7 +175,7 @@ spec fn Titration.has_cloud(self, heard: Observation) -> Bool {
 spec fn Titration.is_cloud_due(self) -> Bool {
   guide = @narrator.guide
   guide.is_on
-    and not guide.awaits_drop
+    and not guide.cloud_awaits_drop
     and ((@has_huge_cloud() and guide.huge_pause == 0)
       or (@has_wide_cloud() and guide.wide_pause == 0))
 }
@@ -202,7 +202,7 @@ export fn Titration.new(setup: Setup) -> Titration fails BadSetup {
 
   // **Cloud first.** Nothing holds the first cloud back.
   claim if succeeds {
-    not result.narrator.guide.awaits_drop
+    not result.narrator.guide.cloud_awaits_drop
       and result.narrator.guide.wide_pause == 0
       and result.narrator.guide.huge_pause == 0
   }
