@@ -169,7 +169,8 @@ Here, "told" and "said" mean the news from `next_observation`. The repeat has it
 - A cloud that's told is there at that moment, with that size and color, and `cloud_size` is the size that's there.
 - With guidance on, a wide or huge cloud is due unless something holds it back, and only two things can. One is a cloud of its size or larger that was told in the last 5 s. The other is a change in the body's color with no drop since. Just after a drop by hand, neither does. That nothing else cuts the 5 s short is only tested.
 - Only a cloud that's due is told, and only news of the whole flask or the burette comes before it. You're asked to interrupt news of the patch or a past cloud for it, and a wide cloud for a huge one.
-- The reminder is told only if the flask is still and its patch shows. You're asked to interrupt it exactly when the next news is that the whole flask has changed color.
+- Once a cloud is told, the wait for its patch ends only when "Patch gone" or a change in the body's color is waiting to be told, and it ends by the time the flask is evenly mixed. Only news of the whole flask or the burette comes before a waiting "Patch gone". That it keeps waiting for 10 s, unless a drop replaces it, is only tested.
+- The reminder is told only if the flask is still and its patch shows, and never between a lasting change and a later drop. You're asked to interrupt it exactly when the next news is that the whole flask has changed color.
 - Guidance changes no drop, color or lasting change, however it's switched and whenever speech is free ([neutrality.stet](neutrality.stet)). It's off until you switch it. While it's off, no cloud or reminder is told, and its pauses have no effect.
 
 **The repeat**
@@ -178,7 +179,7 @@ Here, "told" and "said" mean the news from `next_observation`. The repeat has it
 
 **The unknown** ([secrecy.stet](secrecy.stet))
 - Give the same lesson with another sample, amount of sample or titrant. Every observation, repeat, interruption and size is the same for as long as the two flasks look alike.
-- To look alike, they have to agree on the body's color, whether it will last, and the patch's color. They have to agree on the cloud's size and color too while guidance is on, or when you ask for the size or a cloud's repeat.
+- To look alike, they have to agree on the body's color, whether it will last, and the patch's color, which may be its rim's. They have to agree on the cloud's size and color too while guidance is on, or when you ask for the size or a cloud's repeat.
 - So the drop at which the color changes still gives the concentration, as it's meant to, and so can the time that a patch takes to fade. The proof doesn't cover the pitches.
 
 **Any program**
@@ -194,7 +195,8 @@ The C interface stops a call that's given an invalid enum or text that isn't UTF
 - The pH, against textbook values, and the colors, against indicators' published ranges. So the drop at which the color changes is only tested too, and so is that a color doesn't flicker.
 - When drops fall from an open tap, how fast they mix, and which setups are refused.
 - The pitches, and that they tell nothing finer than a tenth of a pH.
+- That a student who waits after a cloud hears how it ended, from start to finish, in generated lessons.
 - The wording, that it holds no numbers, the color of a flash, and when news of a passing color comes and goes stale.
-- Which flashes guidance leaves out, when the reminder is due, and that a cloud or the reminder interrupts nothing else. [guidance.tests](guidance.tests) checks all the rules of guidance and the repeat against a plain model.
+- Which flashes guidance leaves out, that the reminder comes when it's due, and that a cloud or the reminder interrupts nothing else. [guidance.tests](guidance.tests) checks all the rules of guidance and the repeat against a plain model.
 - That the vinegar lesson without guidance sounds as it did before there was any.
 - The C++ wrapper and the caller, by test/hosts.sh. It tries each kind of observation, size, swirl and solute, how the caller speaks a repeat, and that the caller tells every waiting change before it quits.

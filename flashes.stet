@@ -16,7 +16,7 @@ type Phase = quiet | young(Size) | lingering | gone(Size)
 pub type Flashes {
   pub readonly is_showing: Bool = false,
   phase: Phase = :quiet,
-  news: News? = none,
+  pub readonly news: News? = none,
 
   // True if this patch's cloud has been told, so that its going is news in any phase.
   pub readonly is_awaited: Bool = false,

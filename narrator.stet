@@ -186,17 +186,21 @@ fn Narrator.take_news(edit self, sight: Sight, cloud: Cloud, is_still: Bool) -> 
 
 // Returns true if what's waiting is worth cutting short an observation of this kind.
 pub fn Narrator.should_interrupt(self, speaking: Kind, size: CloudSize) -> Bool {
-  has_change = @next_change < @changes.size
-  has_body_news = has_change or (@turning is not none and not @is_turning_told)
+  has_body_news = @has_body_news()
   match speaking {
     // These are only said once, so cutting one short would lose it.
     :lasting | :overtaken | :burette_empty => false
-    :turning => has_change
+    :turning => @next_change < @changes.size
     :huge_cloud | :reminder => has_body_news
     :wide_cloud => has_body_news or (size == :huge and @guide.is_cloud_due(size))
     :flash | :lingering | :faded | :past_wide_cloud | :past_huge_cloud =>
       has_body_news or @guide.is_cloud_due(size)
   }
+}
+
+// Returns true if a change in the whole flask's color is waiting to be told.
+pub fn Narrator.has_body_news(self) -> Bool {
+  @next_change < @changes.size or (@turning is not none and not @is_turning_told)
 }
 
 // Returns true if time alone may change what there is to say.

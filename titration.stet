@@ -116,6 +116,30 @@ pub type Titration {
       and @narrator.guide.huge_pause <= old @narrator.guide.huge_pause
   }
 
+  // **No endless wait.** The wait that a cloud begins ends only with news, either that the body has
+  // changed color or that the patch has gone. It has ended by the time the flask is evenly mixed.
+  claim every method except [advance] {
+    if old @narrator.flashes.is_awaited {
+      if @flask_color() != old @flask_color() {
+        @narrator.has_body_news()
+      } else {
+        @narrator.flashes.is_awaited or @narrator.flashes.news is some(:faded)
+      }
+    }
+  }
+
+  claim if @flask.is_mixed() { not @narrator.flashes.is_awaited }
+
+  // **No needless reminder.** It's held back from each lasting change until a later drop, and so
+  // only while swirling couldn't change the color.
+  claim every method except [advance] {
+    @narrator.guide.reminder_awaits_drop
+      == (@narrator.changes.size > old @narrator.changes.size
+        or (old @narrator.guide.reminder_awaits_drop and @flask.added == old @flask.added))
+  }
+
+  claim if @narrator.guide.reminder_awaits_drop { @is_settled() }
+
   // Guidance never switches itself.
   claim every method except [set_guidance] { @narrator.guide.is_on == old @narrator.guide.is_on }
 
@@ -333,6 +357,24 @@ export fn Titration.next_observation(edit self) -> Observation? {
       or (result is some(heard) and heard.kind is :lasting | :overtaken | :turning | :burette_empty)
   } else {
     not tells_cloud
+  }
+
+  // **No endless wait.** A cloud begins the wait, and only greater news comes before its end.
+  claim if tells_cloud { @narrator.flashes.is_awaited }
+  claim if old @narrator.flashes.news is some(:faded) {
+    result is some(heard)
+      and (heard.kind == :faded
+        or (heard.kind is :lasting | :overtaken | :turning | :burette_empty
+          and @narrator.flashes.news is some(:faded)))
+  }
+
+  claim if (old self).narrator.has_body_news() {
+    result is some(heard) and heard.kind is :lasting | :overtaken | :turning
+  }
+
+  // **No needless reminder.**
+  claim if result is some(heard) and heard.kind == :reminder {
+    not @narrator.guide.reminder_awaits_drop
   }
 
   // The reminder is cut short only for news that the whole flask has changed color.
