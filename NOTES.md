@@ -21,6 +21,7 @@ None.
 - **The rim.** If the patch, or a cloud's tenth or third, has the body's color, but other colors lie between its pH and the body's, it counts as having the first of them, going from its pH toward the body's. That goes for flashes, lingering, clouds, the size and the reminder.
 - A color is lasting once the body of the flask shows it and swirling can't undo it. There's no 30-second wait.
 - Time moves in steps of 10 ms, and a remainder is kept for the next call. Guidance's times are counted in those steps.
+- The flask is looked at only at those steps and at each drop by hand. A color that comes and goes in between isn't told, even if the flask passes every end point and comes back to the color that it had.
 - A drop that's forming stays at the tip while the tap is closed, and `release_drop` doesn't disturb it. Less than a drop is left in the burette for good, and it can't be refilled.
 - A color that more drops overtake before it has spread through the flask never counts as lasting.
 - If the body of the flask passes through other colors and comes back, the return is told as a lasting change, even if speech was too busy to tell the others.
@@ -45,6 +46,6 @@ It can be asked for at any time and as often as the student likes, with guidance
 - It's the observation that the program was given last, of any kind, with the same kind, color and words, whether or not speech got to its end. There's none only until one has been given, and asking for news when there's none leaves it as it was.
 - A `lasting` change is repeated as `overtaken`, as in "Earlier, it was all pink.", unless the flask has that color now and swirling can't undo it (rule 2).
 - A cloud that has gone, or has another size or color, is repeated as `past_wide_cloud` or `past_huge_cloud`, with the color that was told (rule 7). Those are never news, and news interrupts them as it does a flash. If the cloud comes back before other news is told, so do its own words.
-- Every other kind is repeated as it was, even if the flask has moved on, and so is a cloud or the reminder after guidance is switched off.
+- Every other kind is repeated as it was, even if the flask has moved on, so a repeat of "Patch gone" may name a color that the flask has left. Switching guidance off doesn't change the repeat of a cloud or the reminder.
 - A repeat isn't news. It takes nothing that's waiting, and starts and ends no pause.
-- The small caller's `a` speaks it at once, in place of whatever is being spoken. It takes the usual time, and news interrupts it as it would any observation of its kind. If there's none, the caller prints "[nothing to repeat]".
+- The small caller's `a` speaks it at once, in place of whatever is being spoken. It takes the usual time, and news interrupts it as it would any observation of its kind, so a newer change waits for the repeat of a lasting one. If there's none, the caller prints "[nothing to repeat]".

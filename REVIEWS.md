@@ -1,4 +1,5 @@
 # Reviews
+Each review describes the commit that it names. Their bug has since been fixed and their questions settled, and [NOTES.md](NOTES.md) has today's rules.
 
 ## 2027-01-09, of commit 2ce8176
 One bug was found. It needs indicators that show the same color at two pHs, so the small caller's vinegar can't meet it. The speech below is the small caller's (frames of 20 ms, and 300 ms to a word), and the indicators and the palette are those in samples.tests.
