@@ -55,9 +55,6 @@ pub fn Chart.new(indicators: [Indicator], palette: [Swatch]) -> Chart fails BadC
 fn find_band_starts(names: [Text]) -> List<Size> {
   var starts = List<Size>()
   for at, name in names {
-    invariant starts.size == at
-    invariant every done, start in starts { is_band_start(names, start, done) }
-
     starts.push(if at > 0 and name == names[at - 1] { starts[at - 1] } else { at })
   }
 

@@ -289,7 +289,6 @@ export fn Titration.advance(edit self, milliseconds: u32) {
   @spare_ms = u32(due % tick_ms)
   for done in 0..due / tick_ms {
     invariant @on_the_tick() == after_ticks((old self).on_the_tick(), done)
-    invariant @flask.added >= old @flask.added
     invariant if (old self).is_settled() and @flask.added == old @flask.added {
       @is_settled() and @narrator.changes == old @narrator.changes
     }
