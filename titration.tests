@@ -727,3 +727,83 @@ test "a drop after the end point brings the reminder back" {
       "33.54 Now pink, and it stays. (interrupting)",
     ]
 }
+
+test "the reminder is due at three seconds exactly, and again ten seconds later" {
+  var lab = guided_from(400, :still).lab
+  expect lab.release_drop()
+  lab.advance(2990)
+  expect lab.all_said() == "Patch lingering, pink."
+
+  lab.advance(10)
+  expect lab.all_said() == "Swirl the flask."
+
+  lab.advance(9990)
+  expect lab.all_said() == ""
+
+  lab.advance(10)
+  expect lab.all_said() == "Swirl the flask."
+}
+
+test "the end of a patch is repeated as it was, though the flask has changed color since" {
+  var lab = unguided_from(416, :gentle).lab
+  expect lab.release_drop()
+  lab.advance(4000)
+  expect lab.all_said() == "Patch gone, still colorless."
+
+  for _ in 0..5 { expect lab.release_drop() }
+  lab.advance(1000)
+  expect lab.flask_color() == "pink"
+  expect lab.repeat_observation()?.text() == "Patch gone, still colorless."
+  expect lab.next_observation()?.text() == "Now pink, and it stays."
+}
+
+// It's neutralized by drop 418.
+fn lye(indicators: [Indicator]) -> Setup {
+  Setup { ..setup_for(hydroxide(0.0836), indicators), titrant: [hydrochloric(0.1)] }
+}
+
+fn heard_of_drop_in_lye(indicators: [Indicator], drops: Int) -> List<Text> {
+  var student = Student { lab: lesson_from(lye(indicators), drops) }
+  student.lab.set_swirl(:gentle)
+  student.lab.set_guidance(true)
+  expect student.lab.release_drop()
+  student.listen_until(60_000)
+  student.heard
+}
+
+test "a cloud can be colorless, when acid drips into a pink base" {
+  expect heard_of_drop_in_lye([phenolphthalein], 416) == [
+    "0.02 Huge cloud, colorless.",
+    "1.50 Patch lingering, colorless.",
+    "2.90 Patch gone, still pink.",
+  ]
+  expect heard_of_drop_in_lye([phenolphthalein], 417) == [
+    "0.02 Huge cloud, colorless.",
+    "0.76 Turning faint pink. (interrupting)",
+    "2.16 Now colorless, and it stays.",
+  ]
+}
+
+test "a patch that's more acid than the body, and has its color, shows by its rim" {
+  var student = Student { lab: lesson_from(lye([methyl_orange, phenolphthalein]), 400) }
+  student.lab.set_swirl(:gentle)
+  student.lab.set_guidance(true)
+  expect student.lab.release_drop()
+  expect student.lab.flask_color() == "red" and student.lab.cloud_size() == :patch
+
+  student.listen_until(60_000)
+  expect student.heard == ["0.02 Flashes orange."]
+}
+
+test "colors that the body passes between two steps make no lasting change" {
+  acid = setup_for(hydrochloric(0.0836), [methyl_orange, phenolphthalein])
+  var student = Student { lab: lesson_from(Setup { ..acid, titrant: [hydroxide(1.0)] }, 0) }
+  student.lab.set_flow(500)
+  student.listen_until(9000)
+  student.lab.set_flow(0)
+  student.lab.set_swirl(:gentle)
+  student.listen_until(60_000)
+  expect student.lab.drops_released() == 90
+  expect student.heard
+    == ["0.10 Flashes orange.", "1.60 Patch lingering, orange.", "9.14 Patch gone, still red."]
+}

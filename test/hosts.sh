@@ -23,6 +23,19 @@ diff hosts/cpp/guided_lesson.txt dist/guided_lesson.txt
 echo 'a s 417d 10. d 2. a 8. a 2. d a 3.' | dist/tutor > dist/repeated_lesson.txt
 diff hosts/cpp/repeated_lesson.txt dist/repeated_lesson.txt
 
+# A key that means nothing, or a number with no key, ends the lesson at once.
+expect_refusal() {
+  status=0
+  echo "$1" | dist/tutor > dist/heard.txt 2> dist/errors.txt || status=$?
+  [ "$status" = 2 ]
+  [ "$(cat dist/heard.txt)" = "$2" ]
+  [ "$(cat dist/errors.txt)" = 'The keys are d, f, t, c, s, v, h, r, p, g, a, z and a period.' ]
+}
+
+expect_refusal 'd x r' '  0.0 s  The flask is colorless.'
+expect_refusal '0d r 5' '  0.0 s  The flask is colorless.
+  0.0 s  [0.00 mL in 0 drops]'
+
 # A cloud that has gone or changed color is repeated as past, even while it's being spoken.
 echo 'g s 415d 20. d . a' | dist/tutor | grep -qF '21.0 s  Earlier, a wide cloud, pink.'
 echo 'v 399d 70. g s f 1. c a d 3.' | dist/tutor | grep -qF '71.0 s  Earlier, a huge cloud, faint pink. (interrupting)'
