@@ -66,6 +66,7 @@ pub fn Chart.color_at(self, ph: Ph) -> Str { @names[ph - min_ph] }
 // Returns the color that part of the liquid shows against the body. A part that has the body's
 // color still shows a rim if others lie between their pHs, and counts as having the first of them.
 pub fn Chart.color_against(self, part: Ph, body: Ph) -> Str {
+  // **True to life.**
   claim (result == @color_at(body))
     == every ph in min(part, body)..=max(part, body) { @color_at(ph) == @color_at(body) }
   claim every first in min(part, body)..=max(part, body) {

@@ -1,5 +1,5 @@
-// Proves that guidance changes only what's said of passing colors, by giving the same lesson to two
-// students who are guided differently. The library never calls this code.
+// **Optional guidance.** Proves that guidance changes only what's said of passing colors, by giving
+// the same lesson to two students who are guided differently. The library never calls this code.
 
 part of titration
 

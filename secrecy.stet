@@ -1,5 +1,5 @@
-// Proves that observations tell nothing of the solutions beyond what there is to see, by giving the
-// same lesson with two different unknowns. The library never calls this code.
+// **Secret unknown.** Proves that observations tell nothing of the solutions beyond what there is
+// to see, by giving the same lesson with two different unknowns. The library never calls this code.
 
 part of titration
 

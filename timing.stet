@@ -1,4 +1,5 @@
-// Proves that the frame rate changes nothing. The library never calls this code.
+// **Any frame rate.** Proves that the frame rate changes nothing. The library never calls this
+// code.
 
 part of titration
 

@@ -1,5 +1,8 @@
 // A titration that a blind student can perform by ear. The caller keeps the keyboard, the clock,
 // the speech and the tones.
+//
+// Claims are grouped by the rule that they serve. Each group begins with the rule's name, as
+// NOTES.md and README.md give it, and the groups are always in the order of README.md's proofs.
 
 // A panic would abort the tutor's program.
 must not panic
@@ -65,15 +68,28 @@ pub type Titration {
   claim @flask.added == Int(@burette.drops_released) * @burette.drop_size * 1000
 
   // **No false end point.** A change is queued only if no amount of mixing would undo it. `advance`
-  // is left out because it may queue several, each in its own `tick`.
+  // is left out, here and below, because it may do such a thing in each of its ticks.
   claim every method except [advance] {
     @narrator.changes == old @narrator.changes
       or (@narrator.changes == old @narrator.changes + [@flask_color()]
         and @will_keep(@flask_color()))
   }
 
-  // **Queued once.** A change is queued at the first moment that the flask's color is settled, if
-  // it has changed since it was last settled, and at no other moment.
+  // Mixing only moves toward an even flask, and the chemistry stays as it was.
+  claim every method {
+    @flask.mixed >= old @flask.mixed and @curve == old @curve and @chart == old @chart
+  }
+
+  // **Nothing lost.** The flask has the color that was queued last, unless it's on its way to
+  // another, which an evenly mixed flask never is.
+  claim if @narrator.turning is some(color) {
+    color == @flask_color() and not @is_settled()
+  } else {
+    @narrator.lasting_color() == @flask_color()
+  }
+
+  // A change is queued at the first moment that the flask's color is settled, if it has changed
+  // since it was last settled, and at no other moment.
   claim every method except [advance] {
     if old @narrator.turning is none and @flask_color() == old @flask_color() {
       @narrator.changes == old @narrator.changes and @narrator.turning is none
@@ -91,16 +107,14 @@ pub type Titration {
     }
   }
 
-  // **Nothing lost.** Mixed or not, the flask has the color that was queued last, unless it's on
-  // its way to another.
-  claim if @narrator.turning is some(color) {
-    color == @flask_color() and not @is_settled()
-  } else {
-    @narrator.lasting_color() == @flask_color()
+  // Nothing leaves the queue, except by being returned to the caller.
+  claim every method { @narrator.changes.starts_with(old @narrator.changes) }
+  claim every method except [next_observation] {
+    @narrator.next_change == old @narrator.next_change
   }
 
-  // **Any frame rate.** A key that's pressed between two ticks costs no time.
-  claim every method except [advance] { @spare_ms == old @spare_ms }
+  // **True to life.** The narrator has seen the patch as it is now.
+  claim @narrator.flashes.is_showing == (@patch_color() != @flask_color())
 
   // **Cloud first.** Only a change in the body's color makes clouds wait for a drop, and a later
   // drop ends the wait.
@@ -110,7 +124,7 @@ pub type Titration {
         or (old @narrator.guide.cloud_awaits_drop and @flask.added == old @flask.added))
   }
 
-  // **Cloud first.** Only speech can start a cloud's pause, or make it longer.
+  // Only speech can start a cloud's pause, or make it longer.
   claim every method except [next_observation] {
     @narrator.guide.wide_pause <= old @narrator.guide.wide_pause
       and @narrator.guide.huge_pause <= old @narrator.guide.huge_pause
@@ -130,8 +144,17 @@ pub type Titration {
 
   claim if @flask.is_mixed() { not @narrator.flashes.is_awaited }
 
-  // **No needless reminder.** It's held back from each lasting change until a later drop, and so
-  // only while swirling couldn't change the color.
+  // **Optional guidance.** It never switches itself.
+  claim every method except [set_guidance] { @narrator.guide.is_on == old @narrator.guide.is_on }
+
+  // **Hear it again.** Only news changes what there is to repeat.
+  claim every method except [next_observation] { @narrator.last_told == old @narrator.last_told }
+
+  // **Any frame rate.** A key that's pressed between two ticks costs no time.
+  claim every method except [advance] { @spare_ms == old @spare_ms }
+
+  // **The reminder.** It's held back from each lasting change until a later drop, and so only while
+  // swirling couldn't change the color.
   claim every method except [advance] {
     @narrator.guide.reminder_awaits_drop
       == (@narrator.changes.size > old @narrator.changes.size
@@ -140,27 +163,9 @@ pub type Titration {
 
   claim if @narrator.guide.reminder_awaits_drop { @is_settled() }
 
-  // Guidance never switches itself.
-  claim every method except [set_guidance] { @narrator.guide.is_on == old @narrator.guide.is_on }
-
-  // **Hear it again.** Only news changes what there is to repeat.
-  claim every method except [next_observation] { @narrator.last_told == old @narrator.last_told }
-
-  // The narrator has seen the patch as it is now.
-  claim @narrator.flashes.is_showing == (@patch_color() != @flask_color())
-
-  // Mixing only moves toward an even flask, and the chemistry stays as it was.
-  claim every method {
-    @flask.mixed >= old @flask.mixed and @curve == old @curve and @chart == old @chart
-  }
-
-  // **Nothing lost.** An evenly mixed flask has the color that was queued last. Nothing leaves the
-  // queue, except by being returned to the caller.
-  claim if @flask.is_mixed() { @narrator.lasting_color() == @flask_color() }
-  claim every method { @narrator.changes.starts_with(old @narrator.changes) }
+  // **The empty burette.** It counts as told only once the caller has been given the news.
   claim every method except [next_observation] {
-    @narrator.next_change == old @narrator.next_change
-      and @narrator.is_empty_told == old @narrator.is_empty_told
+    @narrator.is_empty_told == old @narrator.is_empty_told
   }
 
 // Returns true if the flask has this color now, and at every stage until it's evenly mixed.
@@ -210,19 +215,15 @@ spec fn Titration.is_burette_empty(self) -> Bool {
 
 // Begins with the tap closed, the flask still and guidance off.
 export fn Titration.new(setup: Setup) -> Titration fails BadSetup {
+  // **Whole drops.**
   claim if succeeds {
     result.drops_released() == 0
       and result.burette.drop_size == setup.drop_microliters
       and result.burette.capacity == setup.burette_microliters
   }
 
-  // **Queued once.** The color that the flask begins with isn't a change.
+  // **Nothing lost.** The color that the flask begins with isn't a change.
   claim if succeeds { result.narrator.changes.size == 1 }
-
-  claim if succeeds { not result.narrator.guide.is_on }
-
-  // **Hear it again.**
-  claim if succeeds { result.narrator.last_told is none }
 
   // **Cloud first.** Nothing holds the first cloud back.
   claim if succeeds {
@@ -230,6 +231,12 @@ export fn Titration.new(setup: Setup) -> Titration fails BadSetup {
       and result.narrator.guide.wide_pause == 0
       and result.narrator.guide.huge_pause == 0
   }
+
+  // **Optional guidance.**
+  claim if succeeds { not result.narrator.guide.is_on }
+
+  // **Hear it again.**
+  claim if succeeds { result.narrator.last_told is none }
 
   sample = Solution.new(setup.sample) catch problem { fail BadSetup.bad_sample(problem) }
   titrant = Solution.new(setup.titrant) catch problem { fail BadSetup.bad_titrant(problem) }
@@ -251,7 +258,7 @@ export fn Titration.release_drop(edit self) -> Bool {
   claim result == (old @delivered_microliters() + @burette.drop_size <= @burette.capacity)
   claim @drops_released() == old @drops_released() + if result { 1 } else { 0 }
 
-  // With guidance, a drop by hand that leaves a cloud is news, whatever was said before.
+  // **Cloud first.** A drop by hand that leaves a cloud is news, whatever was said before.
   claim if result and @narrator.guide.is_on and @cloud_size() is :wide | :huge { @is_cloud_due() }
 
   drops = @burette.release(1)
@@ -267,6 +274,7 @@ export fn Titration.set_flow(edit self, microliters_per_second: u32) {
 }
 
 export fn Titration.set_swirl(edit self, swirl: Swirl) {
+  // **Any frame rate.** A program may repeat this call in every frame, and lose nothing.
   claim self == Titration { ..old self, swirl }
 
   @swirl = swirl
@@ -274,6 +282,7 @@ export fn Titration.set_swirl(edit self, swirl: Swirl) {
 
 // Switches guidance, which warns the student that the end point is near.
 export fn Titration.set_guidance(edit self, is_on: Bool) {
+  // **Optional guidance.**
   claim @narrator.guide.is_on == is_on
 
   @narrator.set_guidance(is_on)
@@ -305,13 +314,18 @@ export fn Titration.advance(edit self, milliseconds: u32) {
 // Returns the most important thing that hasn't been said, or none. Call it whenever speech is free,
 // and speak the result at once, since it's worded for this moment and won't be news again.
 export fn Titration.next_observation(edit self) -> Observation? {
+  spec tells_body_news = result is some(heard) and heard.kind is :lasting | :overtaken | :turning
+  spec tells_empty = result is some(heard) and heard.kind == :burette_empty
+  spec tells_greater_news = tells_body_news or tells_empty
+  spec tells_cloud = result is some(heard) and heard.kind is :wide_cloud | :huge_cloud
+  spec tells_huge = result is some(heard) and heard.kind == :huge_cloud
+  spec tells_faded = result is some(heard) and heard.kind == :faded
+  spec tells_reminder = result is some(heard) and heard.kind == :reminder
+
   // **No false end point.**
   claim if result is some(heard) and heard.kind == :lasting {
     @will_keep(heard.color) and @narrator.next_change == @narrator.changes.size
   }
-
-  // **No false cue.** A student who hears that the patch has gone can safely judge the next drop.
-  claim if result is some(heard) and heard.kind == :faded { @will_keep(heard.color) }
 
   // **Nothing lost.** The oldest change that's waiting comes before anything else, and only once.
   claim if old @narrator.next_change < @narrator.changes.size {
@@ -332,6 +346,9 @@ export fn Titration.next_observation(edit self) -> Observation? {
     result is some(heard) and heard.kind == :lasting
   }
 
+  // **No false cue.** A student who hears that the patch has gone can safely judge the next drop.
+  claim if result is some(heard) and heard.kind == :faded { @will_keep(heard.color) }
+
   // **True to life.** What's said of the present is what there is to see.
   claim if result is some(heard) {
     match heard.kind {
@@ -350,54 +367,34 @@ export fn Titration.next_observation(edit self) -> Observation? {
   }
 
   // **Cloud first.** A cloud is told only if it's due, and then only greater news comes before it.
-  spec tells_cloud = result is some(heard) and heard.kind is :wide_cloud | :huge_cloud
-  claim if (old self).is_cloud_due() {
-    tells_cloud
-      or (result is some(heard) and heard.kind is :lasting | :overtaken | :turning | :burette_empty)
-  } else {
-    not tells_cloud
-  }
-
-  // **No endless wait.** A cloud begins the wait, and only greater news comes before its end.
-  claim if tells_cloud { @narrator.flashes.is_awaited }
-  claim if old @narrator.flashes.news is some(:faded) {
-    result is some(heard)
-      and (heard.kind == :faded
-        or (heard.kind is :lasting | :overtaken | :turning | :burette_empty
-          and @narrator.flashes.news is some(:faded)))
-  }
-
-  claim if (old self).narrator.has_body_news() {
-    result is some(heard) and heard.kind is :lasting | :overtaken | :turning
-  }
-
-  // **No needless reminder.**
-  claim if result is some(heard) and heard.kind == :reminder {
-    not @narrator.guide.reminder_awaits_drop
-  }
-
-  // The reminder is cut short only for news that the whole flask has changed color.
-  claim (old self).should_interrupt(:reminder)
-    == (result is some(heard) and heard.kind is :lasting | :overtaken | :turning)
+  claim if (old self).is_cloud_due() { tells_cloud or tells_greater_news } else { not tells_cloud }
 
   // A cloud pauses those of its size or smaller for five seconds, and other news pauses none.
-  spec tells_huge = result is some(heard) and heard.kind == :huge_cloud
   claim @narrator.guide.wide_pause
     == if tells_cloud { 5000 } else { old @narrator.guide.wide_pause }
   claim @narrator.guide.huge_pause == if tells_huge { 5000 } else { old @narrator.guide.huge_pause }
 
-  claim if result is some(heard) and heard.kind is :wide_cloud | :huge_cloud | :reminder {
-    @narrator.guide.is_on
+  // **No endless wait.** A cloud begins the wait, and only greater news comes before its end.
+  claim if tells_cloud { @narrator.flashes.is_awaited }
+  claim if (old self).narrator.has_body_news() { tells_body_news }
+  claim if old @narrator.flashes.news is some(:faded) {
+    tells_faded or (tells_greater_news and @narrator.flashes.news is some(:faded))
   }
 
-  // An empty burette is told once, before speech falls silent.
-  spec tells_empty = result is some(heard) and heard.kind == :burette_empty
-  claim @narrator.is_empty_told == (old @narrator.is_empty_told or tells_empty)
-  claim if old @narrator.is_empty_told { not tells_empty }
-  claim if result is none and @is_burette_empty() { @narrator.is_empty_told }
+  // **Optional guidance.**
+  claim if tells_cloud or tells_reminder { @narrator.guide.is_on }
 
   // **Hear it again.**
   claim @narrator.last_told == if result is none { old @narrator.last_told } else { result }
+
+  // **The reminder.** It isn't told while it's held back, and only news of the body cuts it short.
+  claim if tells_reminder { not @narrator.guide.reminder_awaits_drop }
+  claim (old self).should_interrupt(:reminder) == tells_body_news
+
+  // **The empty burette.** It's told once, before speech falls silent.
+  claim @narrator.is_empty_told == (old @narrator.is_empty_told or tells_empty)
+  claim if old @narrator.is_empty_told { not tells_empty }
+  claim if result is none and @is_burette_empty() { @narrator.is_empty_told }
 
   sight = look(@burette, @flask, @curve, @chart)
 
@@ -422,11 +419,11 @@ export fn Titration.repeat_observation(self) -> Observation? {
   // **True to life.**
   claim if result is some(heard) and heard.kind is :wide_cloud | :huge_cloud { @has_cloud(heard) }
 
-  // A student who has missed something is never told that there was nothing.
+  // **Hear it again.** A student who has missed something is never told that there was nothing.
   claim (result is none) == (@narrator.last_told is none)
 
-  // **Hear it again.** The answer is what was told last, but in the past tense if it would break
-  // one of the first two claims.
+  // The answer is what was told last, but in the past tense if it would break one of the first two
+  // claims.
   claim if @narrator.last_told is some(told) and result is some(heard) {
     heard.color == told.color
       and heard.kind == match told.kind {
@@ -464,7 +461,8 @@ export fn Titration.should_interrupt(self, speaking: Kind) -> Bool {
 
 // Returns the color that the body of the flask has now, whether or not it will last.
 export fn Titration.flask_color(self) -> Str {
-  // The other claims take this as what there is to see, so a hint mustn't be added to it.
+  // **Secret unknown.** The other claims take this as what there is to see, so a hint mustn't be
+  // added to it.
   claim result == @chart.color_at(@curve.ph_at(@flask.mixed))
 
   @chart.color_at(@curve.ph_at(@flask.mixed))
@@ -472,6 +470,10 @@ export fn Titration.flask_color(self) -> Str {
 
 // Returns how far the color of the drops reaches now, whether or not guidance is on.
 export fn Titration.cloud_size(self) -> CloudSize {
+  // **No false cue.** Titrant that could still change the flask's color always shows.
+  claim if result == :nothing { @will_keep(@flask_color()) }
+
+  // **True to life.**
   claim match result {
     :huge => @has_huge_cloud()
     :wide => @has_wide_cloud()
@@ -479,9 +481,6 @@ export fn Titration.cloud_size(self) -> CloudSize {
     :nothing =>
       not @has_huge_cloud() and not @has_wide_cloud() and @part_color(100) == @flask_color()
   }
-
-  // **No false cue.** Titrant that could still change the flask's color always shows.
-  claim if result == :nothing { @will_keep(@flask_color()) }
 
   @cloud().size
 }
@@ -505,7 +504,7 @@ export fn Titration.pitches(self) -> Pitches {
 }
 
 fn Titration.tick(edit self) {
-  // A cloud's pause runs down in real time, whether guidance is on or off.
+  // **Cloud first.** A cloud's pause runs down in real time, whether guidance is on or off.
   claim @narrator.guide.wide_pause == max(Int(old @narrator.guide.wide_pause) - 10, 0)
   claim @narrator.guide.huge_pause == max(Int(old @narrator.guide.huge_pause) - 10, 0)
 
@@ -518,6 +517,7 @@ fn Titration.tick(edit self) {
 
 // This and the cloud are all that the narrator ever learns of the chemistry.
 fn look(burette: Burette, flask: Flask, curve: Curve, chart: Chart) -> Sight {
+  // **No false end point.**
   claim if result.will_last {
     every dose in flask.mixed..=flask.added { chart.color_at(curve.ph_at(dose)) == result.flask }
   }
