@@ -130,8 +130,9 @@ pub type Titration {
       and @narrator.guide.huge_pause <= old @narrator.guide.huge_pause
   }
 
-  // **No endless wait.** The wait that a cloud begins ends only with news, either that the body has
-  // changed color or that the patch has gone. It has ended by the time the flask is evenly mixed.
+  // **No endless wait.** The wait that a cloud or a lingering patch begins ends only with news,
+  // either that the body has changed color or that the patch has gone. It has ended by the time the
+  // flask is evenly mixed.
   claim every method except [advance] {
     if old @narrator.flashes.is_awaited {
       if @flask_color() != old @flask_color() {
