@@ -1,6 +1,8 @@
 // Guidance, which lets the student hear the end point coming. It keeps its times whether it's on or
 // off. Like the narrator, it's told only what there is to see.
 
+import ./flashes { Flashes }
+
 // How much of the liquid differs in color from its body. Only `wide` and `huge` are told as clouds.
 pub type CloudSize = nothing | patch | wide | huge
 
@@ -11,7 +13,7 @@ pub data Cloud { size: CloudSize, color: Str }
 const pause_ms = 5000
 
 // The reminder to swirl comes once a patch is this old, and has a longer pause of its own.
-const stubborn_patch_ms = 3000
+const reminder_delay_ms = 3000
 const reminder_pause_ms = 10_000
 
 pub type Guide {
@@ -24,7 +26,7 @@ pub type Guide {
   reminder_pause: u16 = 0,
 
   // The milliseconds that are left until the latest patch is old enough for a reminder.
-  patch_wait: u16 = 0,
+  reminder_delay: u16 = 0,
 
   // True if the latest flash began during a pause.
   is_flash_early: Bool = false,
@@ -38,14 +40,17 @@ pub type Guide {
 
 pub fn Guide.new() -> Guide { Guide {} }
 
-pub fn Guide.set_on(edit self, is_on: Bool) { @is_on = is_on }
+pub fn Guide.set_on(edit self, is_on: Bool, edit flashes: Flashes) {
+  @is_on = is_on
+  @drop_early_flash(edit flashes)
+}
 
 pub fn Guide.watch(edit self, elapsed_ms: u16) {
   @flash_pause = @flash_pause.saturating_sub(elapsed_ms)
   @wide_pause = @wide_pause.saturating_sub(elapsed_ms)
   @huge_pause = @huge_pause.saturating_sub(elapsed_ms)
   @reminder_pause = @reminder_pause.saturating_sub(elapsed_ms)
-  @patch_wait = @patch_wait.saturating_sub(elapsed_ms)
+  @reminder_delay = @reminder_delay.saturating_sub(elapsed_ms)
 }
 
 // A drop that's released by hand gets its own news.
@@ -58,9 +63,18 @@ pub fn Guide.note_body_change(edit self) { @cloud_awaits_drop = true }
 
 pub fn Guide.note_lasting_change(edit self) { @reminder_awaits_drop = true }
 
-pub fn Guide.note_flash_begun(edit self) {
+// Call this when a patch appears.
+pub fn Guide.restart_reminder_delay(edit self) { @reminder_delay = reminder_delay_ms }
+
+pub fn Guide.note_flash_begun(edit self, edit flashes: Flashes) {
   @is_flash_early = @flash_pause > 0
-  @patch_wait = stubborn_patch_ms
+  @drop_early_flash(edit flashes)
+}
+
+// An early flash is never said if guidance is on at any moment while it waits. So this is tried
+// when a flash begins, and again whenever guidance is switched.
+fn Guide.drop_early_flash(self, edit flashes: Flashes) {
+  if @is_on and @is_flash_early { flashes.discard_flash() }
 }
 
 pub fn Guide.note_flash_told(edit self) { @flash_pause = pause_ms }
@@ -72,8 +86,6 @@ pub fn Guide.note_cloud_told(edit self, size: CloudSize) {
 }
 
 pub fn Guide.note_reminder_told(edit self) { @reminder_pause = reminder_pause_ms }
-
-pub fn Guide.silences_flash(self) -> Bool { @is_on and @is_flash_early }
 
 pub fn Guide.is_cloud_due(self, size: CloudSize) -> Bool {
   if not @is_on or @cloud_awaits_drop { return false }
@@ -88,10 +100,14 @@ pub fn Guide.is_cloud_due(self, size: CloudSize) -> Bool {
 pub fn Guide.is_reminder_due(self, is_patch_showing: Bool, is_still: Bool) -> Bool {
   if not @is_on or @reminder_awaits_drop { return false }
 
-  is_still and is_patch_showing and @patch_wait == 0 and @reminder_pause == 0
+  is_still and is_patch_showing and @reminder_delay == 0 and @reminder_pause == 0
 }
 
 // Returns true if time alone may change what's due.
 pub fn Guide.is_timing(self) -> Bool {
-  @flash_pause > 0 or @wide_pause > 0 or @huge_pause > 0 or @reminder_pause > 0 or @patch_wait > 0
+  @flash_pause > 0
+    or @wide_pause > 0
+    or @huge_pause > 0
+    or @reminder_pause > 0
+    or @reminder_delay > 0
 }

@@ -1,8 +1,4 @@
-fn guiding() -> Guide {
-  var guide = Guide.new()
-  guide.set_on(true)
-  guide
-}
+fn guiding() -> Guide { Guide { is_on: true } }
 
 fn Guide.sizes_due(self) -> List<CloudSize> { CloudSize.all.filter(size => @is_cloud_due(size)) }
 
@@ -21,11 +17,11 @@ test "a cloud pauses its own size and smaller ones, for five seconds" {
 }
 
 test "a pause runs on while guidance is off" {
-  var guide = guiding()
+  var guide = guiding(), flashes = Flashes.new()
   guide.note_cloud_told(:huge)
-  guide.set_on(false)
+  guide.set_on(false, edit flashes)
   guide.watch(4999)
-  guide.set_on(true)
+  guide.set_on(true, edit flashes)
   expect guide.sizes_due() == []
 
   guide.watch(1)

@@ -87,40 +87,44 @@ pub type Narrator {
 
 pub fn Narrator.new(color: Str) -> Narrator { Narrator { changes: [color] } }
 
-pub fn Narrator.set_guidance(edit self, is_on: Bool) {
-  @guide.set_on(is_on)
-  if @guide.silences_flash() { @flashes.discard_flash() }
-}
+pub fn Narrator.set_guidance(edit self, is_on: Bool) { @guide.set_on(is_on, edit @flashes) }
 
 // Call this when drops have fallen, and then call `watch`.
 pub fn Narrator.note_drop(edit self, is_by_hand: Bool) { @guide.note_drop(is_by_hand) }
 
 // Call this whenever time has passed, or the sight may have changed.
 pub fn Narrator.watch(edit self, sight: Sight, elapsed_ms: u16) {
+  @guide.watch(elapsed_ms)
+  @watch_patch(sight, elapsed_ms)
+
+  // This comes last, so that a change in the body's color dismisses even a flash that's just begun.
+  @watch_body(sight)
+}
+
+fn Narrator.watch_patch(edit self, sight: Sight, elapsed_ms: u16) {
   was_showing = @flashes.is_showing
   @flashes.watch(if sight.patch == sight.flask { none } else { sight.patch }, elapsed_ms)
-  @guide.watch(elapsed_ms)
   if @flashes.is_showing and not was_showing {
-    @guide.note_flash_begun()
-    if @guide.silences_flash() { @flashes.discard_flash() }
+    @guide.note_flash_begun(edit @flashes)
+    @guide.restart_reminder_delay()
   }
+}
 
-  // A flash that has spread to the whole flask didn't fade, and is no longer the news.
+// Every new color begins as `turning`, and becomes a lasting change as soon as it will last, which
+// may be at once.
+fn Narrator.watch_body(edit self, sight: Sight) {
   if sight.flask != @body_color() {
-    @flashes.dismiss()
-    @guide.note_body_change()
-  }
-
-  if sight.will_last {
-    if @turning is not none or sight.flask != @lasting_color() {
-      @changes.push(sight.flask)
-      @guide.note_lasting_change()
-    }
-
-    @turning = none
-  } else if sight.flask != @body_color() {
     @turning = sight.flask
     @is_turning_told = false
+    @guide.note_body_change()
+
+    // A flash that has spread to the whole flask didn't fade, and is no longer the news.
+    @flashes.dismiss()
+  }
+
+  if sight.will_last and @turning.take() is some(color) {
+    @changes.push(color)
+    @guide.note_lasting_change()
   }
 }
 
