@@ -6,8 +6,7 @@ import ./flashes { Flashes }
 // How much of the liquid differs in color from its body. Only `wide` and `huge` are told as clouds.
 pub type CloudSize = nothing | patch | wide | huge
 
-// If the size is `nothing`, the color is the body's.
-pub data Cloud { size: CloudSize, color: Str }
+pub data Cloud { size: CloudSize, color: Str } where size is :wide | :huge
 
 // News of a flash or a cloud isn't repeated for this long.
 const pause_ms = 5000

@@ -3,7 +3,7 @@
 // away.
 
 import ./flashes { Flashes }
-import ./guide { Cloud, CloudSize, Guide }
+import ./guide { Cloud, Guide }
 
 // What there is to see at one moment.
 pub data Sight {
@@ -129,7 +129,7 @@ fn Narrator.watch_body(edit self, sight: Sight) {
 }
 
 // Returns the most important thing that hasn't been said yet, worded for how the flask looks now.
-pub fn Narrator.next(edit self, sight: Sight, cloud: Cloud, is_still: Bool) -> Observation? {
+pub fn Narrator.next(edit self, sight: Sight, cloud: Cloud?, is_still: Bool) -> Observation? {
   news = try @take_news(sight, cloud, is_still)
   @last_told = news
   news
@@ -137,19 +137,19 @@ pub fn Narrator.next(edit self, sight: Sight, cloud: Cloud, is_still: Bool) -> O
 
 // Returns what was told last. A color that no longer stays, or a cloud that's no longer there, is
 // put in the past tense.
-pub fn Narrator.repeat(self, sight: Sight, cloud: Cloud) -> Observation? {
+pub fn Narrator.repeat(self, sight: Sight, cloud: Cloud?) -> Observation? {
   told = try @last_told
   kind: Kind = match told.kind {
     :lasting if not sight.stays(told.color) => :overtaken
-    :wide_cloud if cloud.size != :wide or cloud.color != told.color => :past_wide_cloud
-    :huge_cloud if cloud.size != :huge or cloud.color != told.color => :past_huge_cloud
+    :wide_cloud if cloud != Cloud { size: :wide, color: told.color } => :past_wide_cloud
+    :huge_cloud if cloud != Cloud { size: :huge, color: told.color } => :past_huge_cloud
     else => told.kind
   }
 
   Observation { ..told, kind }
 }
 
-fn Narrator.take_news(edit self, sight: Sight, cloud: Cloud, is_still: Bool) -> Observation? {
+fn Narrator.take_news(edit self, sight: Sight, cloud: Cloud?, is_still: Bool) -> Observation? {
   if @changes.get(@next_change) is some(color) {
     @next_change += 1
     is_current = @next_change == @changes.size and sight.stays(color)
@@ -166,11 +166,11 @@ fn Narrator.take_news(edit self, sight: Sight, cloud: Cloud, is_still: Bool) -> 
     return Observation { kind: :burette_empty, color: sight.flask }
   }
 
-  if @guide.is_cloud_due(cloud.size) {
-    @guide.note_cloud_told(cloud.size)
+  if @due_cloud(cloud) is some(due) {
+    @guide.note_cloud_told(due.size)
     @flashes.note_cloud_told()
-    kind: Kind = if cloud.size == :huge { :huge_cloud } else { :wide_cloud }
-    return Observation { kind, color: cloud.color }
+    kind: Kind = if due.size == :huge { :huge_cloud } else { :wide_cloud }
+    return Observation { kind, color: due.color }
   }
 
   match @flashes.take_news() {
@@ -189,17 +189,23 @@ fn Narrator.take_news(edit self, sight: Sight, cloud: Cloud, is_still: Bool) -> 
 }
 
 // Returns true if what's waiting is worth cutting short an observation of this kind.
-pub fn Narrator.should_interrupt(self, speaking: Kind, size: CloudSize) -> Bool {
+pub fn Narrator.should_interrupt(self, speaking: Kind, cloud: Cloud?) -> Bool {
   has_body_news = @has_body_news()
   match speaking {
     // These are only said once, so cutting one short would lose it.
     :lasting | :overtaken | :burette_empty => false
     :turning => @next_change < @changes.size
     :huge_cloud | :reminder => has_body_news
-    :wide_cloud => has_body_news or (size == :huge and @guide.is_cloud_due(size))
+    :wide_cloud => has_body_news or @due_cloud(cloud)?.size == :huge
     :flash | :lingering | :faded | :past_wide_cloud | :past_huge_cloud =>
-      has_body_news or @guide.is_cloud_due(size)
+      has_body_news or @due_cloud(cloud) is not none
   }
+}
+
+fn Narrator.due_cloud(self, cloud: Cloud?) -> Cloud? {
+  from cloud
+
+  if cloud is some(seen) and @guide.is_cloud_due(seen.size) { seen } else { none }
 }
 
 // Returns true if a change in the whole flask's color is waiting to be told.

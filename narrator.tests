@@ -6,13 +6,11 @@ fn passing(color: Str) -> Sight { Sight { ..settled(color), will_last: false } }
 
 fn patched(sight: Sight, patch: Str) -> Sight { Sight { ..sight, patch } }
 
-const no_cloud = Cloud { size: :nothing, color: "" }
-
 // Shows the narrator each sight, a second apart, and then returns all that it has to say.
 fn Narrator.describe(
   edit self,
   sights: [Sight],
-  cloud: Cloud = no_cloud,
+  cloud: Cloud? = none,
   is_still: Bool = false,
 ) -> Text {
   for sight in sights { @watch(sight, 1000) }
@@ -116,14 +114,14 @@ test "an empty burette comes with the color of the flask's body" {
   var narrator = Narrator.new("yellow")
   sight = Sight { ..patched(passing("yellow"), "blue"), is_burette_empty: true }
   narrator.watch(sight, 10)
-  expect narrator.next(sight, no_cloud, is_still: false)
+  expect narrator.next(sight, cloud: none, is_still: false)
     == Observation { kind: :burette_empty, color: "yellow" }
 }
 
 fn kinds_interrupted_by(sight: Sight) -> List<Kind> {
   var narrator = Narrator.new("yellow")
   narrator.watch(sight, 10)
-  Kind.all.filter(kind => narrator.should_interrupt(kind, :nothing))
+  Kind.all.filter(kind => narrator.should_interrupt(kind, cloud: none))
 }
 
 test "news of the whole flask interrupts only what's less important" {
@@ -145,7 +143,7 @@ test "news of the whole flask interrupts only what's less important" {
 test "news that has been told interrupts nothing" {
   var narrator = Narrator.new("yellow")
   expect narrator.describe([each(settled("blue"), passing("green"))]) != ""
-  expect not narrator.should_interrupt(each(Kind.all), :nothing)
+  expect not narrator.should_interrupt(each(Kind.all), cloud: none)
 }
 
 const wide = Cloud { size: :wide, color: "green" }
@@ -160,7 +158,7 @@ fn guided(color: Str) -> Narrator {
 test "a cloud is told only while guidance is on" {
   var narrator = Narrator.new("yellow")
   expect narrator.describe([passing("yellow")], huge) == ""
-  expect not narrator.should_interrupt(each(Kind.all), :huge)
+  expect not narrator.should_interrupt(each(Kind.all), huge)
 
   narrator.set_guidance(true)
   expect narrator.describe([passing("yellow")], huge) == "Huge cloud, green."
@@ -183,10 +181,10 @@ test "a cloud comes before a lingering patch or its end, which are still told" {
 
 test "a cloud that's due interrupts the patch's news and a smaller or past cloud, but not the reminder" {
   narrator = guided("yellow")
-  expect Kind.all.filter(kind => narrator.should_interrupt(kind, :patch)).is_empty()
-  expect Kind.all.filter(kind => narrator.should_interrupt(kind, :wide))
+  expect Kind.all.filter(kind => narrator.should_interrupt(kind, cloud: none)).is_empty()
+  expect Kind.all.filter(kind => narrator.should_interrupt(kind, wide))
     == [:flash, :lingering, :faded, :past_wide_cloud, :past_huge_cloud]
-  expect Kind.all.filter(kind => narrator.should_interrupt(kind, :huge))
+  expect Kind.all.filter(kind => narrator.should_interrupt(kind, huge))
     == [:flash, :lingering, :faded, :wide_cloud, :past_wide_cloud, :past_huge_cloud]
 }
 
@@ -272,7 +270,7 @@ test "the reminder comes last, with the body's color, and interrupts nothing" {
   var narrator = guided("yellow")
   narrator.watch(flashing, 0)
   narrator.watch(flashing, 3000)
-  expect Kind.all.filter(kind => narrator.should_interrupt(kind, :patch)).is_empty()
+  expect Kind.all.filter(kind => narrator.should_interrupt(kind, cloud: none)).is_empty()
   expect narrator.next(flashing, wide, is_still: true)?.kind == :wide_cloud
   expect narrator.next(flashing, wide, is_still: true)?.kind == :lingering
   expect narrator.next(flashing, wide, is_still: false) is none

@@ -398,14 +398,7 @@ export fn Titration.next_observation(edit self) -> Observation? {
   claim if result is none and @is_burette_empty() { @narrator.is_empty_told }
 
   sight = look(@burette, @flask, @curve, @chart)
-
-  // Only guidance tells of clouds, so no other lesson pays for working one out in each frame.
-  cloud = if @narrator.guide.is_on {
-    cloud_in(@flask, @curve, @chart)
-  } else {
-    Cloud { size: :nothing, color: sight.flask }
-  }
-
+  cloud = cloud_to_tell(@narrator.guide.is_on, @flask, @curve, @chart)
   @narrator.next(sight, cloud, is_still: @swirl == :still)
 }
 
@@ -457,7 +450,8 @@ export fn Titration.should_interrupt(self, speaking: Kind) -> Bool {
 
   claim if @is_cloud_due() and @has_huge_cloud() and speaking == :wide_cloud { result }
 
-  @narrator.should_interrupt(speaking, if @narrator.guide.is_on { @cloud_size() } else { :nothing })
+  cloud = cloud_to_tell(@narrator.guide.is_on, @flask, @curve, @chart)
+  @narrator.should_interrupt(speaking, cloud)
 }
 
 // Returns the color that the body of the flask has now, whether or not it will last.
@@ -483,7 +477,8 @@ export fn Titration.cloud_size(self) -> CloudSize {
       not @has_huge_cloud() and not @has_wide_cloud() and @part_color(100) == @flask_color()
   }
 
-  @cloud().size
+  if @cloud() is some(cloud) { return cloud.size }
+  if @narrator.flashes.is_showing { :patch } else { :nothing }
 }
 
 export fn Titration.drops_released(self) -> u32 { @burette.drops_released }
@@ -516,7 +511,9 @@ fn Titration.tick(edit self) {
   @narrator.watch(look(@burette, @flask, @curve, @chart), tick_ms)
 }
 
-// This and the cloud are all that the narrator ever learns of the chemistry.
+// This and the cloud are all that the narrator ever learns of the chemistry. Both take fields, and
+// not the titration, since their colors would then borrow all of it and the narrator couldn't
+// change while it read them.
 fn look(burette: Burette, flask: Flask, curve: Curve, chart: Chart) -> Sight {
   // **No false end point.**
   claim if result.will_last {
@@ -533,21 +530,23 @@ fn look(burette: Burette, flask: Flask, curve: Curve, chart: Chart) -> Sight {
   }
 }
 
-// This isn't part of `look`, since no tick needs it.
-fn cloud_in(flask: Flask, curve: Curve, chart: Chart) -> Cloud {
+// Returns the wide or huge cloud, if there is one. No tick needs it, so it isn't part of `look`.
+fn cloud_in(flask: Flask, curve: Curve, chart: Chart) -> Cloud? {
   ph = curve.ph_at(flask.mixed)
   body = chart.color_at(ph)
   third = chart.color_against(curve.ph_at(flask.huge_dose()), ph)
   if third != body { return Cloud { size: :huge, color: third } }
 
   tenth = chart.color_against(curve.ph_at(flask.wide_dose()), ph)
-  if tenth != body { return Cloud { size: :wide, color: tenth } }
-
-  patch = chart.color_against(curve.ph_at(flask.patch_dose()), ph)
-  Cloud { size: if patch != body { :patch } else { :nothing }, color: patch }
+  if tenth != body { Cloud { size: :wide, color: tenth } } else { none }
 }
 
-fn Titration.cloud(self) -> Cloud { cloud_in(@flask, @curve, @chart) }
+// Only guidance tells of clouds, so no other lesson pays for working one out in each frame.
+fn cloud_to_tell(is_guided: Bool, flask: Flask, curve: Curve, chart: Chart) -> Cloud? {
+  if is_guided { cloud_in(flask, curve, chart) } else { none }
+}
+
+fn Titration.cloud(self) -> Cloud? { cloud_in(@flask, @curve, @chart) }
 
 // Returns true if a tick would change nothing.
 fn Titration.is_at_rest(self) -> Bool {

@@ -668,7 +668,7 @@ test "a cloud that has another color now is repeated as past, with the color tha
   size = lab.cloud_size()
   expect told?.color == "pink" and lab.repeat_observation() == told
 
-  while lab.cloud().color == "pink" { lab.advance(10) }
+  while lab.cloud()?.color == "pink" { lab.advance(10) }
   expect lab.cloud() == Cloud { size, color: "faint pink" }
   expect lab.repeat_observation()?.text() == "Earlier, a {size} cloud, pink."
 }
