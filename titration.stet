@@ -262,11 +262,7 @@ export fn Titration.release_drop(edit self) -> Bool {
   // **Cloud first.** A drop by hand that leaves a cloud is news, whatever was said before.
   claim if result and @narrator.guide.is_on and @cloud_size() is :wide | :huge { @is_cloud_due() }
 
-  drops = @burette.release(1)
-  if drops > 0 { @narrator.note_drop(is_by_hand: true) }
-  @flask.add(volume_of(drops, @burette.drop_size))
-  @narrator.watch(look(@burette, @flask, @curve, @chart), 0)
-  drops == 1
+  @take_step(:drop_by_hand) == 1
 }
 
 // Opens the tap, so that drops form and fall as time passes. A flow of 0 closes it.
@@ -504,11 +500,30 @@ fn Titration.tick(edit self) {
   claim @narrator.guide.wide_pause == max(Int(old @narrator.guide.wide_pause) - 10, 0)
   claim @narrator.guide.huge_pause == max(Int(old @narrator.guide.huge_pause) - 10, 0)
 
-  @flask.mix(@swirl)
-  drops = @burette.run(tick_ms)
-  if drops > 0 { @narrator.note_drop(is_by_hand: false) }
+  _ = @take_step(:tick)
+}
+
+// These are the two ways in which the flask can change.
+table Step     | elapsed_ms: u16 {
+  drop_by_hand | 0
+  tick         | tick_ms
+}
+
+// Returns how many drops fell. The burette's part is in here too, since a method can't be called
+// while a drop has left the burette and isn't yet in the flask.
+fn Titration.take_step(edit self, step: Step) -> u32 {
+  drops = match step {
+    :drop_by_hand => @burette.release(1)
+    :tick => {
+      @flask.mix(@swirl)
+      @burette.run(tick_ms)
+    }
+  }
+
+  if drops > 0 { @narrator.note_drop(is_by_hand: step == :drop_by_hand) }
   @flask.add(volume_of(drops, @burette.drop_size))
-  @narrator.watch(look(@burette, @flask, @curve, @chart), tick_ms)
+  @narrator.watch(look(@burette, @flask, @curve, @chart), step.elapsed_ms)
+  drops
 }
 
 // This and the cloud are all that the narrator ever learns of the chemistry. Both take fields, and
