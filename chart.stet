@@ -77,19 +77,17 @@ pub fn Chart.color_against(self, part: Ph, body: Ph) -> Str {
     }
   }
 
+  // With no other color between them, there's no rim.
   if @is_one_color(part, body) { return @color_at(body) }
+  if @color_at(part) != @color_at(body) { return @color_at(part) }
 
-  if part < body {
-    for ph in part..body {
-      if @color_at(ph) != @color_at(body) { return @color_at(ph) }
-    }
-  } else {
-    for ph in reverse body..part + 1 {
-      if @color_at(ph) != @color_at(body) { return @color_at(ph) }
-    }
-  }
+  // The rim is the band next to the part's, on the body's side.
+  at = part - min_ph
+  @names[if part < body { @next_band_start(at) } else { @band_starts[at] - 1 }]
+}
 
-  @color_at(body)
+fn Chart.next_band_start(self, at: Int) -> Size {
+  @band_starts.partition_point(start => start <= at)
 }
 
 // Returns true if the color is the same at both pHs, and everywhere between them.

@@ -122,8 +122,9 @@ fn Narrator.watch_body(edit self, sight: Sight) {
     @flashes.dismiss()
   }
 
-  if sight.will_last and @turning.take() is some(color) {
-    @changes.push(color)
+  if sight.will_last and @turning is not none {
+    @turning = none
+    @changes.push(sight.flask)
     @guide.note_lasting_change()
   }
 }

@@ -33,6 +33,11 @@ pub fn guidance_changes_no_experiment(edit first: Titration, edit second: Titrat
 
   _ = answer(edit first, call)
   _ = answer(edit second, call)
+
+  // The same drops fall and mix in both, and the colors follow from those.
+  prove if are_same_experiment(old first, old second) {
+    first.burette == second.burette and first.flask == second.flask
+  }
 }
 
 spec fn differ_only_in_guide(first: Titration, second: Titration) -> Bool {

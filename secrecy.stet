@@ -89,10 +89,16 @@ pub fn unknowns_sound_alike(
   edit second: Titration,
   call: Call,
 ) -> ProofOnly<Bool> {
-  claim result
+  claim result by { cases call }
 
   first_answer = answer(edit first, call)
   second_answer = answer(edit second, call)
+
+  // The narrator is shown the same sight in both.
+  prove if first.burette == second.burette and look_alike(first, second) {
+    first.sight() == second.sight()
+  }
+
   proof_only(
     if differ_only_in_curve(old first, old second)
         and look_alike(first, second)

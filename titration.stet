@@ -295,6 +295,7 @@ export fn Titration.advance(edit self, milliseconds: u32) {
   @spare_ms = u32(due % tick_ms)
   for done in 0..due / tick_ms {
     invariant @on_the_tick() == after_ticks((old self).on_the_tick(), done)
+    invariant @flask.added >= old @flask.added
     invariant if (old self).is_settled() and @flask.added == old @flask.added {
       @is_settled() and @narrator.changes == old @narrator.changes
     }
@@ -304,7 +305,11 @@ export fn Titration.advance(edit self, milliseconds: u32) {
       break
     }
 
+    spec before = @on_the_tick()
     @tick()
+
+    // Without this step, the invariant takes the prover's longer search.
+    prove ticked(before) == @on_the_tick()
   }
 }
 
@@ -424,7 +429,7 @@ export fn Titration.repeat_observation(self) -> Observation? {
       }
   }
 
-  @narrator.repeat(look(@burette, @flask, @curve, @chart), @cloud())
+  @narrator.repeat(@sight(), @cloud())
 }
 
 // Returns true if the observation that's being spoken should be cut short for the next one. It
@@ -511,7 +516,7 @@ table Step     | elapsed_ms: u16 {
 
 // Returns how many drops fell. The burette's part is in here too, since a method can't be called
 // while a drop has left the burette and isn't yet in the flask.
-fn Titration.take_step(edit self, step: Step) -> u32 {
+inline fn Titration.take_step(edit self, step: Step) -> u32 {
   drops = match step {
     :drop_by_hand => @burette.release(1)
     :tick => {
@@ -526,9 +531,8 @@ fn Titration.take_step(edit self, step: Step) -> u32 {
   drops
 }
 
-// This and the cloud are all that the narrator ever learns of the chemistry. Both take fields, and
-// not the titration, since their colors would then borrow all of it and the narrator couldn't
-// change while it read them.
+// This and the cloud are all that the narrator ever learns of the chemistry. They take fields so
+// that their colors don't borrow the whole titration, which would keep the narrator from changing.
 fn look(burette: Burette, flask: Flask, curve: Curve, chart: Chart) -> Sight {
   // **No false end point.**
   claim if result.will_last {
@@ -561,6 +565,7 @@ fn cloud_to_tell(is_guided: Bool, flask: Flask, curve: Curve, chart: Chart) -> C
   if is_guided { cloud_in(flask, curve, chart) } else { none }
 }
 
+fn Titration.sight(self) -> Sight { look(@burette, @flask, @curve, @chart) }
 fn Titration.cloud(self) -> Cloud? { cloud_in(@flask, @curve, @chart) }
 
 // Returns true if a tick would change nothing.
