@@ -1,31 +1,11 @@
 import ./chart { Rgb }
+import ./classroom {
+  Student, add_and_mix, all_said, guided_from, lye, phosphoric_acid, setup_for, unguided_from,
+  vinegar,
+}
 import ./samples {
   acetic, ammonia, bromothymol_blue, fading_pink, hydrochloric, hydroxide, methyl_orange, palette,
-  phenolphthalein, phosphoric, thymol_blue, white,
-}
-
-// 25 mL of acid, and 0.1 M sodium hydroxide in drops of 50 µL. 0.1 M acid takes 500 drops.
-fn setup_for(acid: Solute, indicators: [Indicator] = [phenolphthalein]) -> Setup {
-  Setup {
-    sample: [acid],
-    sample_microliters: 25_000,
-    titrant: [hydroxide(0.1)],
-    burette_microliters: 50_000,
-    drop_microliters: 50,
-    indicators,
-    palette,
-  }
-}
-
-fn Titration.add_and_mix(edit self, drops: Int) {
-  for _ in 0..drops { _ = @release_drop() }
-  @advance(600_000)
-}
-
-fn Titration.all_said(edit self) -> Text {
-  var said = List<Text>()
-  while @next_observation() is some(observation) { said.push(observation.text()) }
-  said.join(" ")
+  phenolphthalein, thymol_blue, white,
 }
 
 // Empties the burette, mixing in each drop fully, and lists the drop at which each color came.
@@ -53,7 +33,7 @@ test "neutral is concert A, and four units of pH are an octave" {
 
 test "a drop raises the patch's pitch, and swirling brings it back to the flask's" {
   var titration = Titration.new(setup_for(hydrochloric(0.1)))
-  titration.add_and_mix(490)
+  add_and_mix(edit titration, 490)
   expect titration.pitches() == Pitches { flask: 220.0, patch: 220.0 }
 
   expect titration.release_drop()
@@ -88,7 +68,7 @@ test "an open tap runs until the burette is empty" {
 
   titration.advance(u32.max_value())
   expect titration.delivered_microliters() == 50_000 and not titration.release_drop()
-  expect titration.all_said() == "Now pink, and it stays. The burette is empty."
+  expect all_said(edit titration) == "Now pink, and it stays. The burette is empty."
 }
 
 test "a setup that can't be titrated is refused" {
@@ -124,7 +104,7 @@ test "a badly chosen indicator changes long before the end point" {
 
 test "two indicators find both end points of phosphoric acid" {
   // They're at 400 and 800 drops.
-  expect end_points(setup_for(phosphoric(0.08), [methyl_orange, phenolphthalein]))
+  expect end_points(phosphoric_acid)
     == "red, orange at 360, yellow at 395, orange at 793, red at 802"
 }
 
@@ -142,21 +122,21 @@ test "a base can be titrated with an acid" {
 
 test "a color isn't lasting until it has spread through the flask" {
   var titration = Titration.new(setup_for(hydrochloric(0.1)))
-  titration.add_and_mix(500)
+  add_and_mix(edit titration, 500)
   expect titration.release_drop()
-  expect titration.all_said() == "Flashes pink." and titration.flask_color() == "colorless"
+  expect all_said(edit titration) == "Flashes pink." and titration.flask_color() == "colorless"
 
   titration.advance(1000)
-  expect titration.all_said() == "Turning faint pink."
+  expect all_said(edit titration) == "Turning faint pink."
 
   titration.advance(10_000)
-  expect titration.all_said() == "Now pink, and it stays." and titration.flask_color() == "pink"
+  expect all_said(edit titration) == "Now pink, and it stays." and titration.flask_color() == "pink"
 }
 
 test "every lasting change waits for speech that has stalled" {
   var titration = Titration.new(setup_for(hydrochloric(0.1), [thymol_blue]))
-  for _ in 0..600 { titration.add_and_mix(1) }
-  expect titration.all_said()
+  for _ in 0..600 { add_and_mix(edit titration, 1) }
+  expect all_said(edit titration)
     == "Earlier, it was all orange. Earlier, it was all yellow. Now blue, and it stays."
 }
 
@@ -181,7 +161,7 @@ test "each lasting change is told once while drops keep the flask from mixing ev
 // busy.
 fn said_of_drop(drop: Int) -> Text {
   var titration = Titration.new(setup_for(acetic(0.1))), said = ""
-  titration.add_and_mix(drop - 1)
+  add_and_mix(edit titration, drop - 1)
   titration.set_swirl(:gentle)
   _ = titration.release_drop()
   for ms in 0..10_000 by 10 {
@@ -208,7 +188,7 @@ test "flashes begin as the end point nears, and then linger for longer" {
 
 test "news goes stale on time in a flask that has finished mixing" {
   var titration = Titration.new(setup_for(acetic(0.1)))
-  titration.add_and_mix(498)
+  add_and_mix(edit titration, 498)
   titration.set_swirl(:gentle)
   expect titration.release_drop()
 
@@ -216,20 +196,20 @@ test "news goes stale on time in a flask that has finished mixing" {
   titration.advance(12_749)
   var later = copy titration
   later.advance(1)
-  expect titration.flask.is_mixed() and titration.all_said() == "Patch gone, still colorless."
-  expect later.all_said() == ""
+  expect titration.flask.is_mixed() and all_said(edit titration) == "Patch gone, still colorless."
+  expect all_said(edit later) == ""
 }
 
 test "releasing a drop takes no time" {
   set_time_limit(120s)
   var titration = Titration.new(setup_for(acetic(0.1)))
-  titration.add_and_mix(450)
+  add_and_mix(edit titration, 450)
   for _ in 0..40 { expect titration.release_drop() }
   titration.advance(1499)
-  expect titration.all_said() == "Flashes pink."
+  expect all_said(edit titration) == "Flashes pink."
 
   titration.advance(1)
-  expect titration.all_said() == "Patch lingering, pink."
+  expect all_said(edit titration) == "Patch lingering, pink."
 }
 
 test "a program that repeats its settings in every short frame loses no time" {
@@ -260,25 +240,8 @@ test "a color that comes and goes in the whole flask is never called lasting" {
   expect has_turned_pink and lasting == ["Now colorless, and it stays."]
 }
 
-// Mixes these drops in evenly, hears all the news, and waits for a minute.
-fn lesson_from(setup: Setup, drops: Int) -> Titration {
-  var titration = Titration.new(setup)
-  titration.add_and_mix(drops)
-  _ = titration.all_said()
-  titration.advance(60_000)
-  titration
-}
-
-// This is the small caller's vinegar, whose end point is drop 418.
-fn vinegar_from(drops: Int) -> Titration { lesson_from(setup_for(acetic(0.0836)), drops) }
-
-// It's red, then orange from drop 360, yellow from 395, orange from 793 and red from 802.
-fn phosphoric_from(drops: Int) -> Titration {
-  lesson_from(setup_for(phosphoric(0.08), [methyl_orange, phenolphthalein]), drops)
-}
-
 fn size_of_drop_after(drops: Int) -> CloudSize {
-  var titration = vinegar_from(drops)
+  var titration = unguided_from(vinegar, drops)
   _ = titration.release_drop()
   titration.cloud_size()
 }
@@ -291,7 +254,7 @@ test size_of_drop_after {
 }
 
 test "a cloud shrinks to nothing as it's swirled in" {
-  var titration = vinegar_from(416), sizes = List<CloudSize>()
+  var titration = unguided_from(vinegar, 416), sizes = List<CloudSize>()
   titration.set_swirl(:vigorous)
   _ = titration.release_drop()
   for _ in 0..200 {
@@ -305,56 +268,14 @@ test "a cloud shrinks to nothing as it's swirled in" {
 
 test "a patch that has gone through the cloud's color shows by its rim" {
   var titration = Titration.new(setup_for(acetic(0.1), [fading_pink]))
-  titration.add_and_mix(497)
+  add_and_mix(edit titration, 497)
   _ = titration.release_drop()
   expect titration.cloud() == Cloud { size: :huge, color: "pink" }
-  expect titration.all_said() == "Flashes faint pink."
-}
-
-// Keeps time and speaks as the small caller does, and writes down all that's heard.
-type Student {
-  lab: Titration,
-  now_ms: Int = 0,
-  speech_ends_ms: Int = 0,
-  speaking: Kind = :flash,
-  heard: List<Text> = [],
-}
-
-fn unguided_from(drops: Int, swirl: Swirl) -> Student {
-  var lab = vinegar_from(drops)
-  lab.set_swirl(swirl)
-  Student { lab }
-}
-
-fn guided_from(drops: Int, swirl: Swirl) -> Student {
-  var student = unguided_from(drops, swirl)
-  student.lab.set_guidance(true)
-  student
-}
-
-fn Student.listen_until(edit self, end_ms: Int) {
-  while @now_ms < end_ms {
-    @lab.advance(20)
-    @now_ms += 20
-    if @now_ms < @speech_ends_ms and not @lab.should_interrupt(@speaking) { continue }
-    if @lab.next_observation() is some(observation) { @hear(observation) }
-  }
-}
-
-fn Student.ask_again_at(edit self, at_ms: Int) {
-  @listen_until(at_ms)
-  if @lab.repeat_observation() is some(observation) { @hear(observation) }
-}
-
-fn Student.hear(edit self, observation: Observation) {
-  note = if @now_ms < @speech_ends_ms { " (interrupting)" } else { "" }
-  @heard.push("{(F64(@now_ms) / 1000.0).to_fixed(2)} {observation.text()}{note}")
-  @speaking = observation.kind
-  @speech_ends_ms = @now_ms + 300 * observation.text().words().count()
+  expect all_said(edit titration) == "Flashes faint pink."
 }
 
 test "each of the last drops by hand gets its own cloud" {
-  var student = guided_from(415, :gentle)
+  var student = Student(guided_from(vinegar, 415, :gentle))
   for end_ms in [4000, 8000, 30_000] {
     expect student.lab.release_drop()
     student.listen_until(end_ms)
@@ -374,26 +295,26 @@ test "each of the last drops by hand gets its own cloud" {
 }
 
 test "a cloud that has gone by the time speech is free isn't told" {
-  var lab = guided_from(410, :vigorous).lab
+  var lab = guided_from(vinegar, 410, :vigorous)
   expect lab.release_drop()
   expect lab.cloud_size() == :wide
 
   lab.advance(1000)
-  expect lab.cloud_size() == :nothing and lab.all_said() == "Flashes pink."
+  expect lab.cloud_size() == :nothing and all_said(edit lab) == "Flashes pink."
 }
 
 test "trying an empty burette ends no pause" {
-  var lab = Titration.new(Setup { ..setup_for(acetic(0.0836)), burette_microliters: 20_850 })
-  lab.add_and_mix(416)
+  var lab = Titration.new(Setup { ..vinegar, burette_microliters: 20_850 })
+  add_and_mix(edit lab, 416)
   lab.set_guidance(true)
   expect lab.release_drop()
-  expect lab.all_said() == "The burette is empty. Huge cloud, pink."
+  expect all_said(edit lab) == "The burette is empty. Huge cloud, pink."
   expect not lab.release_drop()
-  expect lab.cloud_size() == :huge and lab.all_said() == ""
+  expect lab.cloud_size() == :huge and all_said(edit lab) == ""
 }
 
 test "at full flow, the clouds warn of the end point" {
-  var student = guided_from(0, :gentle)
+  var student = Student(guided_from(vinegar, 0, :gentle))
   student.lab.set_flow(500)
   student.listen_until(60_000)
   expect student.heard == [
@@ -407,7 +328,7 @@ test "at full flow, the clouds warn of the end point" {
 }
 
 test "at a drop a second, there's one flash and then the clouds" {
-  var student = guided_from(390, :gentle)
+  var student = Student(guided_from(vinegar, 390, :gentle))
   student.lab.set_flow(50)
   student.listen_until(26_500)
   expect student.heard == [
@@ -420,7 +341,7 @@ test "at a drop a second, there's one flash and then the clouds" {
 }
 
 test "a student who holds the flask still is reminded to swirl" {
-  var student = guided_from(400, :still)
+  var student = Student(guided_from(vinegar, 400, :still))
   expect student.lab.release_drop()
   student.listen_until(60_000)
   expect student.heard == [
@@ -433,7 +354,7 @@ test "a student who holds the flask still is reminded to swirl" {
 }
 
 test "a cloud is repeated until the body changes color" {
-  var student = guided_from(417, :still)
+  var student = Student(guided_from(vinegar, 417, :still))
   expect student.lab.release_drop() and student.lab.release_drop()
   student.listen_until(60_000)
   expect student.heard == [
@@ -447,8 +368,8 @@ test "a cloud is repeated until the body changes color" {
 }
 
 test "the flashes' pause runs out in a flask that has finished mixing" {
-  var lab = guided_from(390, :vigorous).lab
-  expect lab.release_drop() and lab.all_said() == "Flashes pink."
+  var lab = guided_from(vinegar, 390, :vigorous)
+  expect lab.release_drop() and all_said(edit lab) == "Flashes pink."
 
   lab.advance(4000)
   expect lab.flask.is_mixed()
@@ -457,28 +378,28 @@ test "the flashes' pause runs out in a flask that has finished mixing" {
   lab.advance(900)
   lab.set_flow(500)
   lab.advance(100)
-  expect lab.all_said() == "Flashes pink."
+  expect all_said(edit lab) == "Flashes pink."
 }
 
 test "the reminder's pause runs out in a flask that has finished mixing" {
-  var lab = guided_from(417, :still).lab
+  var lab = guided_from(vinegar, 417, :still)
   expect lab.release_drop()
   lab.advance(3000)
-  expect lab.all_said() == "Huge cloud, pink. Patch lingering, pink. Swirl the flask."
+  expect all_said(edit lab) == "Huge cloud, pink. Patch lingering, pink. Swirl the flask."
 
   // The body changes color, so no news of the patch is left to keep the clock running.
   lab.set_swirl(:vigorous)
   lab.advance(7000)
-  expect lab.flask.is_mixed() and lab.all_said() == "Now faint pink, and it stays."
+  expect lab.flask.is_mixed() and all_said(edit lab) == "Now faint pink, and it stays."
 
   lab.set_swirl(:still)
   expect lab.release_drop()
   lab.advance(3000)
-  expect lab.all_said().ends_with("Swirl the flask.")
+  expect all_said(edit lab).ends_with("Swirl the flask.")
 }
 
 test "a patch that passes through the body's color hasn't gone" {
-  var student = Student { lab: phosphoric_from(390) }
+  var student = Student(unguided_from(phosphoric_acid, 390, :still))
   for _ in 0..6 { expect student.lab.release_drop() }
   student.listen_until(60_000)
   expect student.heard
@@ -486,8 +407,7 @@ test "a patch that passes through the body's color hasn't gone" {
 }
 
 test "the reminders go on while titrant piles up in a patch of the body's color" {
-  var student = Student { lab: phosphoric_from(0) }
-  student.lab.set_guidance(true)
+  var student = Student(guided_from(phosphoric_acid, 0, :still))
   student.lab.set_flow(50)
   student.listen_until(30_000)
   expect student.lab.cloud_size() == :patch
@@ -501,14 +421,14 @@ test "the reminders go on while titrant piles up in a patch of the body's color"
 }
 
 test "a cloud of the body's color is told by its rim" {
-  var lab = phosphoric_from(0)
-  lab.set_guidance(true)
+  var lab = guided_from(phosphoric_acid, 0)
   for _ in 0..100 { expect lab.release_drop() }
   expect lab.cloud_size() == :wide and lab.next_observation()?.text() == "Wide cloud, orange."
 }
 
 test "a brief patch is said to have gone if its cloud was told" {
-  var guided = guided_from(416, :vigorous), unguided = unguided_from(416, :vigorous)
+  var guided = Student(guided_from(vinegar, 416, :vigorous))
+  var unguided = Student(unguided_from(vinegar, 416, :vigorous))
   expect guided.lab.release_drop() and unguided.lab.release_drop()
   guided.listen_until(60_000)
   unguided.listen_until(60_000)
@@ -517,9 +437,7 @@ test "a brief patch is said to have gone if its cloud was told" {
 }
 
 test "a cloud's patch is said to have gone, though the body changed color before the cloud" {
-  var student = Student { lab: phosphoric_from(359) }
-  student.lab.set_guidance(true)
-  student.lab.set_swirl(:gentle)
+  var student = Student(guided_from(phosphoric_acid, 359, :gentle))
   for _ in 0..3 { expect student.lab.release_drop() }
   student.listen_until(1000)
   for _ in 0..20 { expect student.lab.release_drop() }
@@ -533,7 +451,7 @@ test "a cloud's patch is said to have gone, though the body changed color before
 }
 
 test "a cloud waits for the reminder to end" {
-  var student = guided_from(331, :still)
+  var student = Student(guided_from(vinegar, 331, :still))
   student.lab.set_flow(500)
   student.listen_until(8000)
   student.lab.set_flow(0)
@@ -553,7 +471,7 @@ test "a cloud waits for the reminder to end" {
 const pink_flash = Observation { kind: :flash, color: "pink" }
 
 test "there's nothing to repeat until something has been told" {
-  var lab = Titration.new(setup_for(acetic(0.0836)))
+  var lab = Titration.new(vinegar)
   expect lab.repeat_observation() is none
 
   for _ in 0..10 { expect lab.release_drop() }
@@ -562,7 +480,7 @@ test "there's nothing to repeat until something has been told" {
 }
 
 test "a flash can be repeated long afterward, and more than once" {
-  var student = unguided_from(410, :vigorous)
+  var student = Student(unguided_from(vinegar, 410, :vigorous))
   expect student.lab.release_drop()
   student.ask_again_at(60_000)
   student.ask_again_at(61_000)
@@ -571,7 +489,7 @@ test "a flash can be repeated long afterward, and more than once" {
 }
 
 test "the end point can be repeated, even while it's being spoken" {
-  var student = unguided_from(417, :gentle)
+  var student = Student(unguided_from(vinegar, 417, :gentle))
   expect student.lab.release_drop()
   student.ask_again_at(2000)
   student.ask_again_at(60_000)
@@ -586,7 +504,7 @@ test "the end point can be repeated, even while it's being spoken" {
 }
 
 test "repeating the reminder doesn't put off the next one" {
-  var student = guided_from(400, :still)
+  var student = Student(guided_from(vinegar, 400, :still))
   expect student.lab.release_drop()
   student.ask_again_at(8000)
   student.listen_until(60_000)
@@ -601,7 +519,7 @@ test "repeating the reminder doesn't put off the next one" {
 }
 
 test "repeating a cloud doesn't put off the next one" {
-  var student = guided_from(417, :still)
+  var student = Student(guided_from(vinegar, 417, :still))
   expect student.lab.release_drop() and student.lab.release_drop()
   student.ask_again_at(1000)
   student.listen_until(60_000)
@@ -617,7 +535,7 @@ test "repeating a cloud doesn't put off the next one" {
 }
 
 test "a repeat takes nothing that's waiting" {
-  var lab = vinegar_from(400)
+  var lab = unguided_from(vinegar, 400)
   expect lab.release_drop() and lab.next_observation() == pink_flash
 
   lab.advance(2000)
@@ -629,7 +547,7 @@ test "a repeat takes nothing that's waiting" {
 }
 
 test "a repeat doesn't say that a color stays once another drop has doomed it" {
-  var lab = vinegar_from(418)
+  var lab = unguided_from(vinegar, 418)
   expect lab.repeat_observation()?.text() == "Now faint pink, and it stays."
 
   expect lab.release_drop() and lab.flask_color() == "faint pink"
@@ -637,7 +555,7 @@ test "a repeat doesn't say that a color stays once another drop has doomed it" {
 
   lab.advance(60_000)
   expect lab.repeat_observation()?.text() == "Earlier, it was all faint pink."
-  expect lab.all_said() == "Now pink, and it stays."
+  expect all_said(edit lab) == "Now pink, and it stays."
 
   // More drops can't undo this one.
   expect lab.release_drop()
@@ -645,8 +563,8 @@ test "a repeat doesn't say that a color stays once another drop has doomed it" {
 }
 
 test "a cloud is repeated as past unless it has that size, with guidance on or off" {
-  var lab = guided_from(414, :gentle).lab
-  expect lab.release_drop() and lab.all_said() == "Wide cloud, pink."
+  var lab = guided_from(vinegar, 414, :gentle)
+  expect lab.release_drop() and all_said(edit lab) == "Wide cloud, pink."
 
   lab.set_guidance(each(true, false))
   expect lab.repeat_observation()?.text() == "Wide cloud, pink."
@@ -662,7 +580,7 @@ test "a cloud is repeated as past unless it has that size, with guidance on or o
 }
 
 test "a cloud that has another color now is repeated as past, with the color that was told" {
-  var lab = guided_from(each(410, 416), :gentle).lab
+  var lab = guided_from(vinegar, each(410, 416), :gentle)
   expect lab.release_drop()
   told = lab.next_observation()
   size = lab.cloud_size()
@@ -674,7 +592,7 @@ test "a cloud that has another color now is repeated as past, with the color tha
 }
 
 test "a cloud that has shrunk is repeated as past, and a new one interrupts that" {
-  var student = guided_from(416, :gentle)
+  var student = Student(guided_from(vinegar, 416, :gentle))
   expect student.lab.release_drop()
   student.ask_again_at(1000)
   expect student.lab.cloud_size() == :wide
@@ -707,7 +625,7 @@ const slow_end_point: List<Text> = [
 ]
 
 test "no reminder takes the end point's place as the repeat" {
-  var student = guided_from(417, :still)
+  var student = Student(guided_from(vinegar, 417, :still))
   expect student.lab.release_drop()
   student.ask_again_at(40_000)
   student.listen_until(120_000)
@@ -715,7 +633,7 @@ test "no reminder takes the end point's place as the repeat" {
 }
 
 test "a drop after the end point brings the reminder back" {
-  var student = guided_from(417, :still)
+  var student = Student(guided_from(vinegar, 417, :still))
   expect student.lab.release_drop()
   student.listen_until(30_000)
   expect student.lab.release_drop()
@@ -729,26 +647,26 @@ test "a drop after the end point brings the reminder back" {
 }
 
 test "the reminder is due at three seconds exactly, and again ten seconds later" {
-  var lab = guided_from(400, :still).lab
+  var lab = guided_from(vinegar, 400, :still)
   expect lab.release_drop()
   lab.advance(2990)
-  expect lab.all_said() == "Patch lingering, pink."
+  expect all_said(edit lab) == "Patch lingering, pink."
 
   lab.advance(10)
-  expect lab.all_said() == "Swirl the flask."
+  expect all_said(edit lab) == "Swirl the flask."
 
   lab.advance(9990)
-  expect lab.all_said() == ""
+  expect all_said(edit lab) == ""
 
   lab.advance(10)
-  expect lab.all_said() == "Swirl the flask."
+  expect all_said(edit lab) == "Swirl the flask."
 }
 
 test "the end of a patch is repeated as it was, though the flask has changed color since" {
-  var lab = unguided_from(416, :gentle).lab
+  var lab = unguided_from(vinegar, 416, :gentle)
   expect lab.release_drop()
   lab.advance(4000)
-  expect lab.all_said() == "Patch gone, still colorless."
+  expect all_said(edit lab) == "Patch gone, still colorless."
 
   for _ in 0..5 { expect lab.release_drop() }
   lab.advance(1000)
@@ -757,27 +675,22 @@ test "the end of a patch is repeated as it was, though the flask has changed col
   expect lab.next_observation()?.text() == "Now pink, and it stays."
 }
 
-// It's neutralized by drop 418.
-fn lye(indicators: [Indicator]) -> Setup {
-  Setup { ..setup_for(hydroxide(0.0836), indicators), titrant: [hydrochloric(0.1)] }
-}
-
-fn heard_of_drop_in_lye(indicators: [Indicator], drops: Int) -> List<Text> {
-  var student = Student { lab: lesson_from(lye(indicators), drops) }
-  student.lab.set_swirl(:gentle)
-  student.lab.set_guidance(true)
+test "a cloud can be colorless, when acid drips into a pink base" {
+  var student = Student(guided_from(lye([phenolphthalein]), 416, :gentle))
   expect student.lab.release_drop()
   student.listen_until(60_000)
-  student.heard
-}
-
-test "a cloud can be colorless, when acid drips into a pink base" {
-  expect heard_of_drop_in_lye([phenolphthalein], 416) == [
+  expect student.heard == [
     "0.02 Huge cloud, colorless.",
     "1.50 Patch lingering, colorless.",
     "2.90 Patch gone, still pink.",
   ]
-  expect heard_of_drop_in_lye([phenolphthalein], 417) == [
+}
+
+test "a colorless cloud takes the pink away at the end point" {
+  var student = Student(guided_from(lye([phenolphthalein]), 417, :gentle))
+  expect student.lab.release_drop()
+  student.listen_until(60_000)
+  expect student.heard == [
     "0.02 Huge cloud, colorless.",
     "0.76 Turning faint pink. (interrupting)",
     "2.16 Now colorless, and it stays.",
@@ -785,9 +698,7 @@ test "a cloud can be colorless, when acid drips into a pink base" {
 }
 
 test "a patch that's more acid than the body, and has its color, shows by its rim" {
-  var student = Student { lab: lesson_from(lye([methyl_orange, phenolphthalein]), 400) }
-  student.lab.set_swirl(:gentle)
-  student.lab.set_guidance(true)
+  var student = Student(guided_from(lye([methyl_orange, phenolphthalein]), 400, :gentle))
   expect student.lab.release_drop()
   expect student.lab.flask_color() == "red" and student.lab.cloud_size() == :patch
 
@@ -797,7 +708,7 @@ test "a patch that's more acid than the body, and has its color, shows by its ri
 
 test "colors that the body passes between two steps make no lasting change" {
   acid = setup_for(hydrochloric(0.0836), [methyl_orange, phenolphthalein])
-  var student = Student { lab: lesson_from(Setup { ..acid, titrant: [hydroxide(1.0)] }, 0) }
+  var student = Student(unguided_from(Setup { ..acid, titrant: [hydroxide(1.0)] }, 0, :still))
   student.lab.set_flow(500)
   student.listen_until(9000)
   student.lab.set_flow(0)
