@@ -4,9 +4,24 @@ import ./classroom { Student, all_said, guided_from, unguided_from, vinegar }
 import ./guide { Cloud }
 import ./narrator { Observation }
 import ./titration { Titration, cloud_of }
-import ./warnings { slow_end_point }
 
 const pink_flash = Observation { kind: :flash, color: "pink" }
+
+// The lines that a student hears, or misses, only because they asked for a repeat.
+data Difference { gained: List<Text>, lost: List<Text> = [] }
+
+// Listens to the same lesson twice, and asks for a repeat in one. warnings.tests writes out what's
+// heard of these lessons without it.
+fn difference_from_asking(lab: Titration, at_ms: Int) -> Difference {
+  var asker = Student(lab), other = Student(lab)
+  asker.ask_again_at(at_ms)
+  asker.listen_until(120_000)
+  other.listen_until(120_000)
+  Difference {
+    gained: asker.heard.filter(line => not other.heard.has(line)),
+    lost: other.heard.filter(line => not asker.heard.has(line)),
+  }
+}
 
 // What comes back
 
@@ -57,11 +72,10 @@ test "the end of a patch is repeated as it was, though the flask has changed col
 }
 
 test "no reminder takes the end point's place as the repeat" {
-  var student = Student(guided_from(vinegar, 417, :still))
-  expect student.lab.release_drop()
-  student.ask_again_at(40_000)
-  student.listen_until(120_000)
-  expect student.heard == slow_end_point + ["40.00 Now faint pink, and it stays."]
+  var lab = guided_from(vinegar, 417, :still)
+  expect lab.release_drop()
+  expect difference_from_asking(lab, at_ms: 40_000)
+    == Difference { gained: ["40.00 Now faint pink, and it stays."] }
 }
 
 // The past tense
@@ -144,32 +158,19 @@ test "a repeat takes nothing that's waiting" {
 }
 
 test "repeating the reminder doesn't put off the next one" {
-  var student = Student(guided_from(vinegar, 400, :still))
-  expect student.lab.release_drop()
-  student.ask_again_at(8000)
-  student.listen_until(60_000)
-  expect student.heard == [
-    "0.02 Flashes pink.",
-    "1.50 Patch lingering, pink.",
-    "3.00 Swirl the flask.",
-    "8.00 Swirl the flask.",
-    "13.00 Swirl the flask.",
-    "17.20 Patch gone, still colorless.",
-  ]
+  var lab = guided_from(vinegar, 400, :still)
+  expect lab.release_drop()
+  expect difference_from_asking(lab, at_ms: 8000)
+    == Difference { gained: ["8.00 Swirl the flask."] }
 }
 
 test "repeating a cloud doesn't put off the next one" {
-  var student = Student(guided_from(vinegar, 417, :still))
-  expect student.lab.release_drop() and student.lab.release_drop()
-  student.ask_again_at(1000)
-  student.listen_until(60_000)
-  expect student.heard == [
-    "0.02 Huge cloud, pink.",
-    "1.00 Huge cloud, pink.",
-    "1.90 Patch lingering, pink.",
-    "3.00 Swirl the flask.",
-    "5.02 Huge cloud, pink.",
-    "6.32 Turning faint pink.",
-    "10.04 Now pink, and it stays.",
-  ]
+  var lab = guided_from(vinegar, 417, :still)
+  expect lab.release_drop() and lab.release_drop()
+
+  // The patch's news waits for the repeat's words to end, and nothing else moves.
+  expect difference_from_asking(lab, at_ms: 1000) == Difference {
+    gained: ["1.00 Huge cloud, pink.", "1.90 Patch lingering, pink."],
+    lost: ["1.50 Patch lingering, pink."],
+  }
 }

@@ -6,6 +6,21 @@ import ./classroom {
 import ./samples { methyl_orange, phenolphthalein }
 import ./titration { Setup, Titration, is_evenly_mixed }
 
+// The vinegar's last drop spreads through a still flask, and the student hears this.
+const slow_end_point: List<Text> = [
+  "0.02 Huge cloud, pink.",
+  "1.50 Patch lingering, pink.",
+  "3.00 Swirl the flask.",
+  "5.02 Huge cloud, pink.",
+  "10.02 Huge cloud, pink.",
+  "13.00 Swirl the flask.",
+  "15.02 Huge cloud, pink.",
+  "20.02 Huge cloud, faint pink.",
+  "23.00 Swirl the flask.",
+  "25.02 Huge cloud, faint pink.",
+  "26.96 Now faint pink, and it stays.",
+]
+
 // Clouds
 
 test "each of the last drops by hand gets its own cloud" {
@@ -249,20 +264,12 @@ test "a cloud waits for the reminder to end" {
   ]
 }
 
-// The last drop spreads through a still flask, and the student hears this.
-pub const slow_end_point: List<Text> = [
-  "0.02 Huge cloud, pink.",
-  "1.50 Patch lingering, pink.",
-  "3.00 Swirl the flask.",
-  "5.02 Huge cloud, pink.",
-  "10.02 Huge cloud, pink.",
-  "13.00 Swirl the flask.",
-  "15.02 Huge cloud, pink.",
-  "20.02 Huge cloud, faint pink.",
-  "23.00 Swirl the flask.",
-  "25.02 Huge cloud, faint pink.",
-  "26.96 Now faint pink, and it stays.",
-]
+test "no reminder follows the end point" {
+  var student = Student(guided_from(vinegar, 417, :still))
+  expect student.lab.release_drop()
+  student.listen_until(120_000)
+  expect student.heard == slow_end_point
+}
 
 test "a drop after the end point brings the reminder back" {
   var student = Student(guided_from(vinegar, 417, :still))
