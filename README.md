@@ -197,6 +197,6 @@ The C interface stops a call that's given an invalid enum or text that isn't UTF
 - The pitches, and that they tell nothing finer than a tenth of a pH.
 - That a student who waits after a cloud hears how it ended, from start to finish, in generated lessons.
 - The wording, that it holds no numbers, the color of a flash, and when news of a passing color comes and goes stale.
-- Which flashes guidance leaves out, that the reminder comes when it's due, and that a cloud or the reminder interrupts nothing else. [guidance.tests](guidance.tests) checks all the rules of guidance and the repeat against a plain model.
+- Which flashes guidance leaves out, that the reminder comes when it's due, and that a cloud or the reminder interrupts nothing else. [model.tests](model.tests) checks all the rules of guidance and the repeat against a plain model.
 - That the vinegar lesson without guidance sounds as it did before there was any.
 - The C++ wrapper and the caller, by test/hosts.sh. It tries each kind of observation, size, swirl and solute, how the caller speaks a repeat, and that the caller tells every waiting change before it quits.

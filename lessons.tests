@@ -10,15 +10,23 @@ import ./samples {
 }
 import ./titration { Setup, Titration }
 
-type Flask = vinegar | phosphoric | ammonia | fading
-type Tap = Int where 0 <= it <= 200
-type Tenths = Int where 0 <= it <= 30
+// Each takes only about ten drops to neutralize, so that a few actions reach every color.
+type SmallLesson = acetic | phosphoric | ammonia | fading
+type MicrolitersPerSecond = Int where 0 <= it <= 200
+type TenthsOfSecond = Int where 0 <= it <= 30
 
-// A blink is a few milliseconds, which makes the next step fall between two ticks.
+// A blink is a few milliseconds, which makes the next action fall between two ticks.
 type Blink = u32 where 1 <= it <= 19
-type Step = drop | flow(Tap) | swirl(Swirl) | guide(Bool) | wait(Tenths) | blink(Blink) | listen
 
-// The sample takes only about ten drops, so that a short lesson reaches every color.
+type Action =
+  | drop
+  | flow(MicrolitersPerSecond)
+  | swirl(Swirl)
+  | guide(Bool)
+  | wait(TenthsOfSecond)
+  | blink(Blink)
+  | listen
+
 fn small_setup(sample: Solute, titrant: Solute, indicators: [Indicator]) -> Setup {
   Setup {
     sample: [sample],
@@ -31,18 +39,18 @@ fn small_setup(sample: Solute, titrant: Solute, indicators: [Indicator]) -> Setu
   }
 }
 
-fn Flask.setup(self) -> Setup {
+fn SmallLesson.setup(self) -> Setup {
   match self {
-    :vinegar => small_setup(acetic(0.01), hydroxide(0.1), [phenolphthalein])
+    :acetic => small_setup(acetic(0.01), hydroxide(0.1), [phenolphthalein])
     :phosphoric => small_setup(phosphoric(0.005), hydroxide(0.1), [methyl_orange, thymol_blue])
     :ammonia => small_setup(ammonia(0.01), hydrochloric(0.1), [thymol_blue])
     :fading => small_setup(acetic(0.01), hydroxide(0.1), [fading_pink])
   }
 }
 
-// Takes a step, passing its time in frames, and returns what was heard.
-fn perform(edit titration: Titration, step: Step, frame_ms: u32 = 10_000) -> Observation? {
-  match step {
+// Takes an action, passing its time in frames, and returns what was heard.
+fn act(edit titration: Titration, action: Action, frame_ms: u32 = 10_000) -> Observation? {
+  match action {
     :drop => _ = titration.release_drop()
     :flow(rate) => titration.set_flow(u32(rate))
     :swirl(swirl) => titration.set_swirl(swirl)
@@ -84,27 +92,30 @@ fn changes_heard(edit titration: Titration) -> List<Text> {
   colors
 }
 
-test "a color that's said to stay survives swirling" (flask: Flask, steps: List<Step>) {
-  var titration = Titration.new(flask.setup())
-  for step in steps {
-    _ = perform(edit titration, step)
+test "a color that's said to stay survives swirling" (lesson: SmallLesson, actions: List<Action>) {
+  var titration = Titration.new(lesson.setup())
+  for action in actions {
+    _ = act(edit titration, action)
     if titration.next_observation() is some(heard) and heard.kind == :lasting {
       expect survives_swirling(titration, heard.color)
     }
   }
 }
 
-test "a color that a repeat says will stay survives swirling" (flask: Flask, steps: List<Step>) {
+test "a color that a repeat says will stay survives swirling" (
+  lesson: SmallLesson,
+  actions: List<Action>,
+) {
   // The student stops listening at the first lasting change, and only asks for repeats.
-  var titration = Titration.new(flask.setup())
+  var titration = Titration.new(lesson.setup())
   while changes_heard(edit titration).is_empty() {
     expect titration.release_drop()
     titration.advance(600_000)
   }
 
-  for step in steps {
-    if step is :listen { continue }
-    _ = perform(edit titration, step)
+  for action in actions {
+    if action is :listen { continue }
+    _ = act(edit titration, action)
     heard = titration.repeat_observation() else panic("a lasting change can always be repeated")
     if heard.kind == :lasting { expect survives_swirling(titration, heard.color) }
   }
@@ -126,16 +137,16 @@ fn hears_outcome(titration: Titration, swirl: Swirl, is_guided: Bool) -> Bool {
 }
 
 test "a student who waits after a cloud hears how it ended" (
-  flask: Flask,
-  steps: List<Step>,
+  lesson: SmallLesson,
+  actions: List<Action>,
   swirl: Swirl,
   stays_guided: Bool,
 ) {
   set_time_limit(120s)
-  var titration = Titration.new(flask.setup())
+  var titration = Titration.new(lesson.setup())
   titration.set_guidance(true)
-  for step in steps {
-    heard = perform(edit titration, step) else titration.next_observation()
+  for action in actions {
+    heard = act(edit titration, action) else titration.next_observation()
     if heard?.kind is some(:wide_cloud | :huge_cloud) {
       expect hears_outcome(titration, swirl, stays_guided)
     }
@@ -145,14 +156,14 @@ test "a student who waits after a cloud hears how it ended" (
 type Handful = Int where 1 <= it <= 15
 
 test "no reminder follows a lasting change that the last drops bring" (
-  flask: Flask,
-  steps: List<Step>,
+  lesson: SmallLesson,
+  actions: List<Action>,
   last_drops: Handful,
 ) {
   set_time_limit(120s)
-  var titration = Titration.new(flask.setup()), kinds = List<Kind>()
-  ending: List<Step> = [:flow(0), :swirl(:still), :guide(true)]
-  for step in steps + ending { _ = perform(edit titration, step) }
+  var titration = Titration.new(lesson.setup()), kinds = List<Kind>()
+  ending: List<Action> = [:flow(0), :swirl(:still), :guide(true)]
+  for action in actions + ending { _ = act(edit titration, action) }
   _ = changes_heard(edit titration)
   for _ in 0..last_drops { _ = titration.release_drop() }
 
@@ -165,19 +176,19 @@ test "no reminder follows a lasting change that the last drops bring" (
 }
 
 test "slow speech tells the same lasting changes as instant speech" (
-  flask: Flask,
-  steps: List<Step>,
+  lesson: SmallLesson,
+  actions: List<Action>,
 ) {
-  var slow = Titration.new(flask.setup()), slow_heard = List<Text>()
+  var slow = Titration.new(lesson.setup()), slow_heard = List<Text>()
   var instant = copy slow, instant_heard = List<Text>()
   first_color = copy slow.flask_color()
-  ending: List<Step> = [:flow(0), :swirl(:vigorous), :wait(30), :wait(30), :wait(30)]
-  for step in steps + ending {
-    if perform(edit slow, step) is some(heard) and heard.kind is :lasting | :overtaken {
+  ending: List<Action> = [:flow(0), :swirl(:vigorous), :wait(30), :wait(30), :wait(30)]
+  for action in actions + ending {
+    if act(edit slow, action) is some(heard) and heard.kind is :lasting | :overtaken {
       slow_heard.push(heard.color)
     }
 
-    _ = perform(edit instant, step)
+    _ = act(edit instant, action)
     instant_heard.append(changes_heard(edit instant))
   }
 
@@ -187,17 +198,22 @@ test "slow speech tells the same lasting changes as instant speech" (
   expect (instant_heard.last() else first_color) == slow.flask_color()
 }
 
-test "the reading is the whole drops that were asked for or had time to form" (steps: List<Step>) {
-  var titration = Titration.new(Flask.vinegar.setup()), single_drops = 0, rate = 0, nanoliters = 0
+test "the reading is the whole drops that were asked for or had time to form" (
+  actions: List<Action>,
+) {
+  var titration = Titration.new(SmallLesson.acetic.setup())
+  var single_drops = 0
+  var rate = 0
+  var nanoliters = 0
   var blinked_ms = 0
-  for step in steps {
-    _ = perform(edit titration, step)
-    match step {
+  for action in actions {
+    _ = act(edit titration, action)
+    match action {
       :drop => single_drops += 1
       :flow(next_rate) => rate = next_rate
       :wait(tenths) => nanoliters += rate * tenths * 100
       :blink(ms) => {
-        // The tap runs only in whole steps of 10 ms.
+        // The tap runs only in whole ticks of 10 ms.
         nanoliters += rate * ((blinked_ms % 10 + ms) / 10 * 10)
         blinked_ms += ms
       }
@@ -209,11 +225,11 @@ test "the reading is the whole drops that were asked for or had time to form" (s
   }
 }
 
-test "the frame rate changes nothing" (flask: Flask, steps: List<Step>) {
-  var smooth = Titration.new(flask.setup())
+test "the frame rate changes nothing" (lesson: SmallLesson, actions: List<Action>) {
+  var smooth = Titration.new(lesson.setup())
   var jerky = copy smooth
-  for step in steps {
-    expect perform(edit smooth, step, frame_ms: 7) == perform(edit jerky, step)
+  for action in actions {
+    expect act(edit smooth, action, frame_ms: 7) == act(edit jerky, action)
     expect smooth.pitches() == jerky.pitches() and smooth.cloud_size() == jerky.cloud_size()
     expect smooth.drops_released() == jerky.drops_released()
     expect smooth.repeat_observation() == jerky.repeat_observation()
@@ -252,10 +268,10 @@ test "samples and titrants sound alike over the whole range of strengths" {
   expect said.has("Flashes pink.") and said.has("The burette is empty.")
 }
 
-test "nothing that's said has a number in it" (flask: Flask, steps: List<Step>) {
-  var titration = Titration.new(flask.setup())
-  for step in steps {
-    _ = perform(edit titration, step)
+test "nothing that's said has a number in it" (lesson: SmallLesson, actions: List<Action>) {
+  var titration = Titration.new(lesson.setup())
+  for action in actions {
+    _ = act(edit titration, action)
     while titration.next_observation() is some(heard) {
       expect palette.any(swatch => swatch.name == heard.color)
       expect not heard.text().bytes.any(byte => byte.is_digit())

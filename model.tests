@@ -174,34 +174,39 @@ fn Model.should_interrupt(self, speaking: Kind) -> Bool {
   }
 }
 
-type Lab = far | near | last_drops | two_colors | fading | two_indicators
-type Tap = Int where 0 <= it <= 3
+// Each lesson begins this many drops from its end point, and the burette runs out soon after.
+table LateLesson | drops_to_go: u32 {
+  far            | 60
+  near           | 14
+  last_drops     | 4
+  two_colors     | 8
+  fading         | 6
+  two_indicators | 8
+}
+
+table Tap | microliters_per_second: u32 {
+  closed  | 0
+  slow    | 20
+  trickle | 50
+  full    | 500
+}
+
 type HalfSeconds = Int where 1 <= it <= 24
 
 // In `attend`, speech is free twice a second. In `wait`, it's busy throughout.
-type Step = drop | flow(Tap) | swirl(Swirl) | guide(Bool) | wait(HalfSeconds) | attend(HalfSeconds)
+type Move = drop | flow(Tap) | swirl(Swirl) | guide(Bool) | wait(HalfSeconds) | attend(HalfSeconds)
 
 // Generated lists are mostly too short for one pause to meet another.
-type Steps = [Step; 24]
+type Moves = [Move; 24]
 
-// Each sample is this many drops from its end point, and the burette runs out soon after.
-table Lab.drops_to_go(self) -> u32 {
-  :far            => 60
-  :near           => 14
-  :last_drops     => 4
-  :two_colors     => 8
-  :fading         => 6
-  :two_indicators => 8
-}
-
-fn Lab.setup(self) -> Setup {
+fn LateLesson.setup(self) -> Setup {
   // With two indicators, a strong acid is red on both sides of its end point.
   acid = if self == :two_indicators { hydrochloric(0.1) } else { acetic(0.1) }
   Setup {
-    sample: [acid, hydroxide(0.1 - F64(@drops_to_go()) * 0.0002)],
+    sample: [acid, hydroxide(0.1 - F64(@drops_to_go) * 0.0002)],
     sample_microliters: 25_000,
     titrant: [hydroxide(0.1)],
-    burette_microliters: (@drops_to_go() + 6) * 50,
+    burette_microliters: (@drops_to_go + 6) * 50,
     drop_microliters: 50,
     indicators: match self {
       :far | :near | :last_drops => [phenolphthalein]
@@ -232,8 +237,8 @@ fn listen(edit real: Titration, edit model: Model) {
   expect real.repeat_observation() == model.repeat()
 }
 
-fn perform(edit real: Titration, edit model: Model, step: Step) {
-  match step {
+fn make_in_both(edit real: Titration, edit model: Model, move: Move) {
+  match move {
     :drop => {
       has_fallen = model.unguided.release_drop()
       expect real.release_drop() == has_fallen
@@ -241,9 +246,8 @@ fn perform(edit real: Titration, edit model: Model, step: Step) {
       model.follow(0)
     }
     :flow(tap) => {
-      rate = u32([0, 20, 50, 500][tap])
-      real.set_flow(rate)
-      model.unguided.set_flow(rate)
+      real.set_flow(tap.microliters_per_second)
+      model.unguided.set_flow(tap.microliters_per_second)
     }
     :swirl(swirl) => {
       real.set_swirl(swirl)
@@ -264,13 +268,13 @@ fn perform(edit real: Titration, edit model: Model, step: Step) {
 }
 
 test "guidance follows its rules, and changes no drop, color or lasting change" (
-  lab: Lab,
+  lesson: LateLesson,
   is_on: Bool,
   swirl: Swirl,
-  steps: Steps,
+  moves: Moves,
 ) {
   set_time_limit(120s)
-  setup = lab.setup()
+  setup = lesson.setup()
   var real = Titration.new(setup)
   var model = Model {
     unguided: copy real,
@@ -278,9 +282,9 @@ test "guidance follows its rules, and changes no drop, color or lasting change" 
     chart: Chart.new(setup.indicators, palette),
   }
 
-  opening: List<Step> = [:guide(is_on), :swirl(swirl), :drop]
-  for step in opening + steps[..] {
-    perform(edit real, edit model, step)
+  opening: List<Move> = [:guide(is_on), :swirl(swirl), :drop]
+  for move in opening + moves[..] {
+    make_in_both(edit real, edit model, move)
     expect real.cloud_size() == model.size() and real.repeat_observation() == model.repeat()
     expect Kind.all.all(kind => real.should_interrupt(kind) == model.should_interrupt(kind))
     expect real.drops_released() == model.unguided.drops_released()
