@@ -15,8 +15,8 @@ using namespace titration;
     }                                                                        \
   } while (false)
 
-// This is neutralized by 500 drops.
-static Setup vinegar() {
+// This is neutralized by 500 drops. It's stronger than the small caller's vinegar.
+static Setup acetic_acid() {
   Rgb white{255, 255, 255}, pink{255, 60, 170};
   return {
       .sample = {weak_acid(0.1, {4.76})},
@@ -52,8 +52,9 @@ static bool says(Titration &lab, Kind kind, const std::string &color, const std:
 }
 
 static std::vector<Kind> kinds_interrupted(const Titration &lab) {
-  std::vector kinds{Kind::lasting, Kind::overtaken, Kind::turning, Kind::burette_empty,
-                    Kind::flash,   Kind::lingering, Kind::faded};
+  std::vector kinds{Kind::lasting,    Kind::overtaken, Kind::turning,         Kind::burette_empty,
+                    Kind::flash,      Kind::lingering, Kind::faded,           Kind::wide_cloud,
+                    Kind::huge_cloud, Kind::reminder,  Kind::past_wide_cloud, Kind::past_huge_cloud};
   std::erase_if(kinds, [&](Kind kind) { return !lab.should_interrupt(kind); });
   return kinds;
 }
@@ -61,7 +62,7 @@ static std::vector<Kind> kinds_interrupted(const Titration &lab) {
 static bool sounds_like_ph(double hertz, double ph) { return std::abs(7 + 4 * std::log2(hertz / 440) - ph) < 1e-9; }
 
 static void only_whole_drops_are_delivered() {
-  Titration lab(vinegar());
+  Titration lab(acetic_acid());
   EXPECT(lab.release_drop());
   lab.set_flow(100);
   lab.advance(1250);
@@ -69,7 +70,7 @@ static void only_whole_drops_are_delivered() {
 }
 
 static void the_two_pitches_meet_as_the_flask_is_swirled() {
-  Setup setup = vinegar();
+  Setup setup = acetic_acid();
   setup.sample = {weak_base(0.1, {9.25})};
   setup.titrant = {strong_acid(0.1)};
   Titration lab(setup);
@@ -84,7 +85,7 @@ static void the_two_pitches_meet_as_the_flask_is_swirled() {
 }
 
 static void the_end_point_is_announced_at_its_drop() {
-  Titration lab(vinegar());
+  Titration lab(acetic_acid());
   EXPECT(lab.flask_color() == "colorless");
 
   lab.set_swirl(Swirl::gentle);
@@ -100,7 +101,7 @@ static void the_end_point_is_announced_at_its_drop() {
 }
 
 static void the_glassware_has_the_sizes_that_were_asked_for() {
-  Setup setup = vinegar();
+  Setup setup = acetic_acid();
   setup.sample_microliters = 1000;
   setup.burette_microliters = 3010;
   setup.drop_microliters = 30;
@@ -113,7 +114,7 @@ static void the_glassware_has_the_sizes_that_were_asked_for() {
 }
 
 static void the_end_point_interrupts_a_flash() {
-  Titration lab(vinegar());
+  Titration lab(acetic_acid());
   release_drops(lab, 510);
   EXPECT(lab.next_observation()->kind == Kind::flash && !lab.should_interrupt(Kind::flash));
 
@@ -123,7 +124,7 @@ static void the_end_point_interrupts_a_flash() {
 }
 
 static void each_kind_comes_with_its_own_color_and_words() {
-  Titration lab(vinegar());
+  Titration lab(acetic_acid());
   release_drops(lab, 499);
   EXPECT(says(lab, Kind::flash, "faint pink", "Flashes faint pink."));  // The fifth drop neutralized the patch.
   lab.advance(1500);
@@ -135,7 +136,9 @@ static void each_kind_comes_with_its_own_color_and_words() {
 
   release_drops(lab, 1);
   lab.advance(10'000);
-  EXPECT(kinds_interrupted(lab) == std::vector({Kind::turning, Kind::flash, Kind::lingering, Kind::faded}));
+  EXPECT(kinds_interrupted(lab) == std::vector({Kind::turning, Kind::flash, Kind::lingering, Kind::faded,
+                                                Kind::wide_cloud, Kind::huge_cloud, Kind::reminder,
+                                                Kind::past_wide_cloud, Kind::past_huge_cloud}));
 
   release_drops(lab, 500);
   EXPECT(!lab.release_drop() && lab.flask_color() == "faint pink");
@@ -144,15 +147,17 @@ static void each_kind_comes_with_its_own_color_and_words() {
   lab.advance(10'000);
   EXPECT(says(lab, Kind::lasting, "pink", "Now pink, and it stays."));
 
-  Titration overshot(vinegar());
+  Titration overshot(acetic_acid());
   release_drops(overshot, 501);
   for (int ms = 0; ms < 100'000 && overshot.flask_color() == "colorless"; ms += 10) overshot.advance(10);
-  EXPECT(kinds_interrupted(overshot) == std::vector({Kind::flash, Kind::lingering, Kind::faded}));
+  EXPECT(kinds_interrupted(overshot) == std::vector({Kind::flash, Kind::lingering, Kind::faded,
+                                                     Kind::wide_cloud, Kind::huge_cloud, Kind::reminder,
+                                                     Kind::past_wide_cloud, Kind::past_huge_cloud}));
   EXPECT(says(overshot, Kind::turning, "faint pink", "Turning faint pink."));
 }
 
 static void guidance_tells_each_size_of_cloud() {
-  Titration lab(vinegar());
+  Titration lab(acetic_acid());
   release_drops(lab, 495);
   lab.advance(600'000);
   EXPECT(lab.cloud_size() == CloudSize::none);
@@ -177,7 +182,7 @@ static void guidance_tells_each_size_of_cloud() {
 }
 
 static void guidance_reminds_the_student_to_swirl() {
-  Titration lab(vinegar());
+  Titration lab(acetic_acid());
   lab.set_guidance(true);
   release_drops(lab, 10);
   lab.advance(3000);
@@ -187,7 +192,7 @@ static void guidance_reminds_the_student_to_swirl() {
 }
 
 static void a_repeat_waits_for_news_and_never_calls_a_doomed_color_lasting() {
-  Titration lab(vinegar());
+  Titration lab(acetic_acid());
   release_drops(lab, 500);
   lab.advance(600'000);
   EXPECT(!lab.repeat_observation());
@@ -199,7 +204,7 @@ static void a_repeat_waits_for_news_and_never_calls_a_doomed_color_lasting() {
 
 // The burette holds twice what the sample needs, so the color comes when half of it has spread.
 static int ms_to_spread_half(Swirl swirl) {
-  Titration lab(vinegar());
+  Titration lab(acetic_acid());
   lab.set_swirl(swirl);
   release_drops(lab, 1000);
   int ms = 0;
@@ -225,7 +230,7 @@ static void each_kind_of_solute_has_its_textbook_ph() {
       {{weak_base(0.1, {6.35, 10.33}), strong_acid(0.05)}, 10.3},
   };
   for (const auto &[sample, ph] : samples) {
-    Setup setup = vinegar();
+    Setup setup = acetic_acid();
     setup.sample = sample;
     EXPECT(sounds_like_ph(Titration(setup).pitches().flask, ph));
   }
@@ -235,7 +240,7 @@ static void each_kind_of_solute_has_its_textbook_ph() {
 static void every_indicator_colors_the_flask() {
   Titration lab([] {
     Rgb white{255, 255, 255}, yellow{255, 255, 0}, cyan{0, 255, 255}, green{0, 255, 0};
-    Setup setup = vinegar();
+    Setup setup = acetic_acid();
     setup.indicators = {{.pkas = {7.0}, .colors = {yellow, white}}, {.pkas = {0.0, 7.0}, .colors = {white, cyan, white}}};
     setup.palette = {{"farblos", white}, {"gelb", yellow}, {"türkis", cyan}, {"grün", green}};
     return setup;
@@ -244,24 +249,24 @@ static void every_indicator_colors_the_flask() {
 }
 
 static void a_bad_setup_is_explained() {
-  Setup setup = vinegar();
+  Setup setup = acetic_acid();
   setup.sample = {weak_acid(0.1, {})};
   EXPECT(refusal_of(setup) == "the sample has pKas that are missing, impossible or not in rising order");
 
-  setup = vinegar();
+  setup = acetic_acid();
   setup.drop_microliters = 0;
   EXPECT(refusal_of(setup) == "a drop must have some volume, and fit in the burette");
 }
 
 static void a_name_that_is_not_utf8_is_refused() {
-  Setup setup = vinegar();
+  Setup setup = acetic_acid();
   setup.palette[1].name = "ros\xe9";
   EXPECT(refusal_of(setup).find("UTF-8") != std::string::npos);
 }
 
 static void the_largest_glassware_empties_in_whole_drops() {
   for (uint32_t drop : {1u, 1000u, UINT32_MAX}) {
-    Setup setup = vinegar();
+    Setup setup = acetic_acid();
     setup.sample_microliters = setup.burette_microliters = UINT32_MAX;
     setup.titrant = {strong_base(0.2)};
     setup.drop_microliters = drop;
@@ -277,7 +282,7 @@ static void the_largest_glassware_empties_in_whole_drops() {
 }
 
 static void the_slowest_trickle_runs_for_hours_in_one_call() {
-  Titration lab(vinegar());
+  Titration lab(acetic_acid());
   lab.set_flow(1);
   lab.set_swirl(Swirl::gentle);
   lab.advance(UINT32_MAX);
