@@ -21,7 +21,7 @@ The library describes what a sighted student would see, in these words.
     gcc -O2 -c dist/c/titration_rt.c -o dist/titration_rt.o
     g++ -std=c++20 -O2 -isystem dist/c hosts/cpp/tutor.cpp dist/titration_rt.o dist/c/libtitration.a -pthread -o dist/tutor
 
-These are its keys. A number before a key presses it that often, so `40.` waits for 40 seconds.
+These are its keys. A number before a key presses it that often, so `40.` waits for 40 seconds. When the keys run out, it tells the news that's still waiting. Given a key that it doesn't know, it lists the keys and exits with 2.
 
 | Keys | What they do |
 |-|-|
@@ -162,7 +162,7 @@ A real program does these four things in each frame, as `run_frame` does in tuto
 
 What `next_observation` gives is called news. Ask for it often, since frames of 50 ms can miss a brief cloud that frames of 20 ms would tell.
 
-When the student asks to hear it again, speak `repeat_observation` at once, in place of what's being spoken, and give its kind to `should_interrupt` as usual. So a newer change waits for the repeat of a lasting one. There's no repeat only before the first observation. Ask each time, and don't replay words that you've kept, since they may no longer be true.
+When the student asks to hear it again, speak `repeat_observation` at once, in place of what's being spoken, and give its kind to `should_interrupt` as usual. So a newer change waits for the repeat of a lasting one. There's always a repeat once anything has been told. Ask each time, and don't replay words that you've kept, since they may no longer be true.
 
 `flask_color` and `delivered_microliters` answer the student's questions at any time. So does `cloud_size`, which is `huge`, `wide`, `patch` or `none` (`nothing` in C and Stet). It can drive a tone, with or without guidance.
 
@@ -200,15 +200,15 @@ Stet's prover checks the following for every setup and every order of calls. [NO
 
 - **Whole drops.** The burette's reading is exactly the drops that fell, and the flask holds exactly that much titrant.
 - **No false end point.** A color is said to stay only if the flask has it, and no amount of swirling could take it away.
-- **Nothing lost.** Each lasting change is told once, in order and ahead of all other news. Your program is never asked to interrupt one, and is always asked to cut short news of a passing color for one.
+- **Nothing lost.** Each lasting change waits until your program asks for news, and is told once, in order and before anything else. The program is never asked to interrupt one, and is always asked to cut short news of a passing color for one. A color that comes and goes within 10 ms isn't seen.
 - **No false cue.** When "Patch gone" is news, or the cloud's size is `none`, the flask keeps its color until another drop falls.
 - **True to life.** When a new color of the body, a lingering patch or a cloud is news, it's there at that moment, just as it's described. News that begins with "Earlier" or "Flashes" is about the past, and isn't covered.
-- **Cloud first.** With guidance, a cloud that's due is passed over only for news of the body or the burette. A cloud is always due just after a drop by hand.
-- **No endless wait.** After a cloud is told, its patch's going or a change in the body's color becomes news, at the latest when the flask is evenly mixed. That "Patch gone" then keeps until speech is free is only tested.
+- **Cloud first.** With guidance, a cloud that's due is passed over only for news of the body or the burette, and one that a drop by hand has just left is always due.
+- **No endless wait.** After a cloud is told, either "Patch gone" or a new color of the body is ready to be told, at the latest when the flask is evenly mixed. That "Patch gone" then keeps for 10 s is only tested.
 - **Optional guidance.** Guidance changes no drop, color or lasting change. While it's off, no cloud or reminder is news.
 - **Hear it again.** A repeat has the kind and color of the last observation, apart from the two exceptions above. Asking for it changes nothing.
 - **Any frame rate.** Passing time in several calls has the same effect as passing it all in one.
-- **Secret unknown.** Two lessons with different solutions get the same words for as long as their flasks look alike, which includes whether the color will last. The drop at which the color changes still gives the concentration, as it's meant to, and so can the time that a patch takes to fade. The proof doesn't cover the pitches.
+- **Secret unknown.** Two lessons that differ only in their solutions get the same words for as long as their flasks look alike, which includes whether the color will last. The drop at which the color changes still gives the concentration, as it's meant to, and so can the time that a patch takes to fade. The proof doesn't cover the pitches.
 - **The reminder** to swirl is news only while the flask is still and its patch shows, and never between a lasting change and a later drop. Only a change in the body's color interrupts it.
 - **The empty burette** is news only when it's true, and never twice.
 
