@@ -515,7 +515,8 @@ table Step     | elapsed_ms: u16 {
 }
 
 // Returns how many drops fell. The burette's part is in here too, since a method can't be called
-// while a drop has left the burette and isn't yet in the flask.
+// while a drop has left the burette and isn't yet in the flask. It's inline so that each caller
+// gets only its own branch.
 inline fn Titration.take_step(edit self, step: Step) -> u32 {
   drops = match step {
     :drop_by_hand => @burette.release(1)
